@@ -65,6 +65,34 @@ pub fn Tree.insert(edit self, spot: Spot, id: NodeId, checksum: u64) {
   @rebalance_from(spot.parent)
 }
 
+// Removes a node that's in the tree. It follows parent links, so no pages have to be compared.
+pub fn Tree.remove(edit self, id: NodeId) {
+  left = @child(id, :left)
+  right = @child(id, :right)
+  if left == no_node or right == no_node {
+    @rebalance_from(@splice_out(id))
+    return
+  }
+
+  // The next node in order has no left child, so it's easy to take out and put in this one's place.
+  var next = right
+  while @child(next, :left) != no_node { next = @child(next, :left) }
+  shortened = @splice_out(next)
+  @attach(@spot_of(id), next)
+  @attach(Spot.below(next, :left), left)
+  @attach(Spot.below(next, :right), @child(id, :right))
+  @nodes[next].height = @nodes[id].height
+  @rebalance_from(if shortened == id { next } else { shortened })
+}
+
+// Replaces a node that has at most one child by that child, and returns the node's parent.
+fn Tree.splice_out(edit self, id: NodeId) -> NodeId {
+  spot = @spot_of(id)
+  left = @child(id, :left)
+  @attach(spot, if left == no_node { @child(id, :right) } else { left })
+  spot.parent
+}
+
 fn Tree.link(self, spot: Spot) -> NodeId {
   if spot.parent == no_node { @root } else { @child(spot.parent, spot.side) }
 }

@@ -59,3 +59,32 @@ test "seek finds just the checksums that were added" {
     expect tree.node_at(tree.seek(Spot.top(), u64(id) * 2 + 1)) is none
   }
 }
+
+// Adds the node if it's missing, and otherwise removes it, in both the tree and its model.
+fn toggle(edit tree: Tree, edit model: List<(u64, NodeId)>, id: NodeId, checksum: u64) {
+  if model.find_where(entry => entry.1 == id) is some(at) {
+    tree.remove(id)
+    _ = model.remove(at)
+  } else {
+    tree.add(id, checksum)
+    model.push((checksum, id))
+  }
+
+  expect tree.entries() == model.sorted()
+}
+
+test "it stays sorted and balanced as nodes come and go" (steps: List<(u8, u8)>) {
+  var tree = tree_with_room(16), model = List<(u64, NodeId)>()
+  for (id, checksum) in steps { toggle(edit tree, edit model, id % 16, checksum % 8) }
+}
+
+// A removal only rotates at several levels in a deeper tree than generated steps build.
+test "it survives a long turnover of nodes, and can be emptied" {
+  var tree = tree_with_room(200), model = List<(u64, NodeId)>(), rng = random.new(2)
+  for _ in 0..3000 {
+    toggle(edit tree, edit model, u32(rng.below(200)), u64(rng.below(150)))
+  }
+
+  while tree.node_at(Spot.top()) is some(root) { toggle(edit tree, edit model, root, 0) }
+  expect model.is_empty()
+}
