@@ -2,9 +2,10 @@
 
 pub module
 
-import ./page { Page, PageBytes }
+import ./copies
+import ./page { Page }
 
-pub const page_size = page.size
+pub const page_size = copies.page_size
 
 // Pages are numbered in 32 bits, so the guests can have 16 TiB between them.
 pub const max_pages = 0xffff_ffff
