@@ -2,7 +2,7 @@
 
 pub module
 
-import ./copies
+import ./copies { Copies }
 import ./page { Page }
 
 pub const page_size = copies.page_size
@@ -31,7 +31,12 @@ Problem is Shown {
 type Guest { serial: Size?, pages: List<Page> }
 
 // It's unique so that gigabytes of memory are never copied by accident.
-pub unique type Host { guests: List<Guest> = [], next_serial: Size = 0, page_count: Size = 0 }
+pub unique type Host {
+  guests: List<Guest> = [],
+  copies: Copies = Copies.new(),
+  next_serial: Size = 0,
+  page_count: Size = 0,
+}
 
 pub fn Host.new() -> Host { Host {} }
 
@@ -45,6 +50,9 @@ pub fn Host.add_guest(edit self, page_count: Size) -> GuestId fails Problem {
   if slot < @guests.size { @guests[slot] = guest } else { @guests.push(guest) }
   @next_serial += 1
   @page_count += page_count
+
+  // Every page might need a copy, and making room now keeps allocation out of scan steps.
+  @copies.grow_to(u32(@page_count))
   id
 }
 
@@ -68,7 +76,7 @@ pub fn Host.read(self, id: GuestId, address: Int, edit out: [u8]) fails Problem 
   var done = 0
   while done < out.size {
     (number, offset, size) = first_piece(address + done, out.size - done)
-    out[done..done + size].copy_from(guest.pages[number].bytes()[offset..offset + size])
+    out[done..done + size].copy_from(guest.pages[number].bytes(@copies)[offset..offset + size])
     done += size
   }
 }
@@ -82,7 +90,7 @@ pub fn Host.write(edit self, id: GuestId, address: Int, bytes: [u8]) fails Probl
   var done = 0
   while done < bytes.size {
     (number, offset, size) = first_piece(address + done, bytes.size - done)
-    guest.pages[number].write(offset, bytes[done..done + size])
+    guest.pages[number].write(edit @copies, offset, bytes[done..done + size])
     done += size
   }
 }
