@@ -50,12 +50,12 @@ pub fn Copies.checksum(self, id: CopyId) -> u64 { @tree.checksum(id) }
 
 // Looks for a copy of `bytes`, and gives up if that takes more than `max_comparisons` comparisons
 // of whole pages. It only takes more than one if different pages have the same checksum.
-pub fn Copies.search(self, bytes: [u8], checksum: u64, max_comparisons: Size) -> Search {
+pub fn Copies.search(self, bytes: [u8], checksum: u64, max_comparisons: Int) -> Search {
   require bytes.size == page_size
 
   var spot = @tree.seek(Spot.top(), checksum), comparisons = 0
   while @tree.node_at(spot) is some(id) {
-    if comparisons == max_comparisons { return Search { outcome: :unfinished, comparisons } }
+    if comparisons >= max_comparisons { return Search { outcome: :unfinished, comparisons } }
     comparisons += 1
     side = side_of(bytes, @bytes(id)) else return Search { outcome: :twin(id), comparisons }
     spot = @tree.seek(Spot.below(id, side), checksum)

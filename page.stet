@@ -54,7 +54,7 @@ pub fn Page.write(edit self, edit copies: Copies, offset: Size, bytes: [u8]) {
 }
 
 // Visits the page, and does at most `budget` units of work. If that isn't enough, nothing changes.
-pub fn Page.visit(edit self, edit copies: Copies, budget: Size) -> Visit {
+pub fn Page.visit(edit self, edit copies: Copies, budget: Int) -> Visit {
   require budget >= look_cost
 
   :own(own) = edit self else return Visit { outcome: :already_settled, work: look_cost }
@@ -82,7 +82,7 @@ pub fn Page.visit(edit self, edit copies: Copies, budget: Size) -> Visit {
 }
 
 // Visits a page that's resting or was written, and so can't be merged this time.
-fn OwnPage.pass_over(edit self, budget: Size) -> Visit {
+fn OwnPage.pass_over(edit self, budget: Int) -> Visit {
   if @history.rest > 0 {
     @history.note_rest()
     return Visit { outcome: :changing, work: look_cost }

@@ -1,4 +1,7 @@
-// Holds the simulated memory of many guests.
+// Finds identical pages among running guests, merges the ones that have stopped changing, and
+// separates them again on a write.
+//
+// A Host holds the guests' simulated memory. Call `scan` between their reads and writes.
 
 pub module
 
@@ -9,6 +12,18 @@ pub const page_size = copies.page_size
 
 // Pages are numbered in 32 bits, so the guests can have 16 TiB between them.
 pub const max_pages = 0xffff_ffff
+
+// Looking at a page costs 1 unit of work. A checksum, a walk down the tree and a comparison of two
+// pages cost 64 each. The smallest budget pays for a look, a walk and one comparison.
+pub const min_budget = page.search_cost
+
+// This pays for about 60 checksums, or 30 merges.
+pub const default_budget = 4096
+
+pub type Budget = Int where it >= min_budget
+
+// Whether a guest's owner lets its pages be merged, with each other or with those of other guests.
+pub type Sharing = allowed | refused
 
 // Names a guest of one Host. Once that guest is removed, the id never names another.
 pub type GuestId { slot: Size, serial: Size }
@@ -27,8 +42,26 @@ Problem is Shown {
   }
 }
 
+// What one call of `scan` did.
+pub data Step {
+  work: Size = 0,
+  // The pages that the scanner moved past, which include those counted below.
+  pages: Size = 0,
+  merged: Size = 0,
+  // Pages that were passed over because they're new, were written or keep changing.
+  changing: Size = 0,
+  // Pages that were passed over because a whole budget didn't pay for their search. That only
+  // happens when different pages have the same checksum, and never with `default_budget`.
+  gave_up: Size = 0,
+  // Whether the step reached the end of the last guest. The next one starts a new pass.
+  finished_pass: Bool = false,
+}
+
 // A slot whose guest was removed has no serial and no pages.
-type Guest { serial: Size?, pages: List<Page> }
+type Guest { serial: Size?, sharing: Sharing, pages: List<Page> }
+
+// The page that the scanner visits next.
+type Cursor { slot: Size = 0, page: Size = 0 }
 
 // It's unique so that gigabytes of memory are never copied by accident.
 pub unique type Host {
@@ -36,17 +69,19 @@ pub unique type Host {
   copies: Copies = Copies.new(),
   next_serial: Size = 0,
   page_count: Size = 0,
+  cursor: Cursor = Cursor {},
 }
 
 pub fn Host.new() -> Host { Host {} }
 
 // Adds a guest whose memory is all zeros. Each of its pages is allocated at once.
-pub fn Host.add_guest(edit self, page_count: Size) -> GuestId fails Problem {
+pub fn Host.add_guest(edit self, page_count: Size, sharing: Sharing) -> GuestId fails Problem {
   if page_count > max_pages - @page_count { fail :too_many_pages }
 
   slot = @guests.find_where(guest => guest.serial is none) else @guests.size
   id = GuestId { slot, serial: @next_serial }
-  guest = Guest { serial: id.serial, pages: List.filled_by(page_count, _ => Page.zeros()) }
+  pages = List.filled_by(page_count, _ => Page.zeros())
+  guest = Guest { serial: id.serial, sharing, pages }
   if slot < @guests.size { @guests[slot] = guest } else { @guests.push(guest) }
   @next_serial += 1
   @page_count += page_count
@@ -60,7 +95,11 @@ pub fn Host.add_guest(edit self, page_count: Size) -> GuestId fails Problem {
 pub fn Host.remove_guest(edit self, id: GuestId) fails Problem {
   slot = @slot_of(id)
   @page_count -= @guests[slot].pages.size
-  @guests[slot] = Guest { serial: none, pages: [] }
+  for held in @guests[slot].pages {
+    if held is :settled(copy_id) { _ = @copies.release(copy_id) }
+  }
+
+  @guests[slot] = Guest { serial: none, sharing: :refused, pages: [] }
 }
 
 // Returns the number of bytes in a guest's memory.
@@ -93,6 +132,48 @@ pub fn Host.write(edit self, id: GuestId, address: Int, bytes: [u8]) fails Probl
     guest.pages[number].write(edit @copies, offset, bytes[done..done + size])
     done += size
   }
+}
+
+// Whether the page that holds `address` shares its bytes with another.
+pub fn Host.is_merged(self, id: GuestId, address: Int) -> Bool fails Problem {
+  guest = @guests[@slot_of(id)]
+  if not guest.contains(address, 1) { fail :out_of_range }
+  guest.pages[address / page_size].is_merged(@copies)
+}
+
+// Visits pages from where the last step stopped, until the budget is spent or the pass ends. A step
+// never starts a second pass, so guests get to run between any two visits to a page.
+pub fn Host.scan(edit self, budget: Budget = default_budget) -> Step {
+  var step = Step {}
+  while @cursor.slot < @guests.size {
+    if step.work == budget { return step }
+
+    edit guest = @guests[@cursor.slot]
+    if guest.sharing is :refused or @cursor.page >= guest.pages.size {
+      @cursor = Cursor { slot: @cursor.slot + 1 }
+      step.work += page.look_cost
+      continue
+    }
+
+    had_whole_budget = step.work == 0
+    visit = guest.pages[@cursor.page].visit(edit @copies, budget - step.work)
+    step.work += visit.work
+    match visit.outcome {
+      :merged => step.merged += 1
+      :changing => step.changing += 1
+      :already_settled | :no_twin => {}
+      // Trying again with the same budget would hold up every other page for good.
+      :over_budget if had_whole_budget => step.gave_up += 1
+      :over_budget => return step
+    }
+
+    step.pages += 1
+    @cursor.page += 1
+  }
+
+  @cursor = Cursor {}
+  step.finished_pass = true
+  step
 }
 
 fn Host.slot_of(self, id: GuestId) -> Size fails Problem {

@@ -3,14 +3,14 @@ import ./helpers { bytes_at }
 
 test "a new guest's memory is all zeros" {
   var host = Host.new()
-  guest = host.add_guest(2)
+  guest = host.add_guest(2, :allowed)
   expect host.memory_size(guest) == 2 * page_size
   expect bytes_at(host, guest, 0, 2 * page_size) == List.filled(2 * page_size, u8(0))
 }
 
 test "a write can cross pages, and changes nothing around it" {
   var host = Host.new()
-  guest = host.add_guest(4)
+  guest = host.add_guest(4, :allowed)
   address = each(0, 1, page_size - 1, page_size)
   size = each(0, 1, 2, page_size, 2 * page_size + 1)
   bytes = List.filled_by(size, i => u8(i % 255 + 1))
@@ -24,7 +24,7 @@ test "a write can cross pages, and changes nothing around it" {
 
 test "a range that leaves the guest's memory is refused, and nothing is written" {
   var host = Host.new()
-  guest = host.add_guest(1)
+  guest = host.add_guest(1, :allowed)
   address = each(Int.min_value(), -1, page_size - 1, page_size, Int.max_value())
   expect host.write(guest, address, [1, 2]) fails :out_of_range
   expect bytes_at(host, guest, address, 2) fails :out_of_range
@@ -33,10 +33,10 @@ test "a range that leaves the guest's memory is refused, and nothing is written"
 
 test "a removed guest's id doesn't reach the guest that takes its place" {
   var host = Host.new()
-  gone = host.add_guest(1)
+  gone = host.add_guest(1, :allowed)
   host.write(gone, 0, "secret")
   host.remove_guest(gone)
-  next = host.add_guest(1)
+  next = host.add_guest(1, :allowed)
   expect next != gone and bytes_at(host, next, 0, 6) == [0, 0, 0, 0, 0, 0]
   expect host.write(gone, 0, "x") fails :no_such_guest
   expect bytes_at(host, gone, 0, 1) fails :no_such_guest
@@ -45,6 +45,6 @@ test "a removed guest's id doesn't reach the guest that takes its place" {
 
 test "a guest with more pages than can be numbered is refused" {
   var host = Host.new()
-  _ = host.add_guest(1)
-  expect host.add_guest(max_pages) fails :too_many_pages
+  _ = host.add_guest(1, :allowed)
+  expect host.add_guest(max_pages, :allowed) fails :too_many_pages
 }
