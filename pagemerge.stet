@@ -57,6 +57,22 @@ pub data Step {
   finished_pass: Bool = false,
 }
 
+// A merge points one page at another's copy, and so saves one page until it's undone or dropped.
+pub data Stats {
+  // The pages that guests see, and the pages of memory that it takes to hold them.
+  guest_pages: Size,
+  resident_pages: Int,
+  merges: Size,
+  // Merges that a write has undone.
+  merges_undone: Size,
+  // Merges that ended because a guest was removed.
+  merges_dropped: Size,
+}
+
+pub fn Stats.saved_pages(self) -> Int { @guest_pages - @resident_pages }
+
+pub fn Stats.saved_bytes(self) -> Int { @saved_pages() * page_size }
+
 // A slot whose guest was removed has no serial and no pages.
 type Guest { serial: Size?, sharing: Sharing, pages: List<Page> }
 
@@ -70,6 +86,9 @@ pub unique type Host {
   next_serial: Size = 0,
   page_count: Size = 0,
   cursor: Cursor = Cursor {},
+  merges: Size = 0,
+  merges_undone: Size = 0,
+  merges_dropped: Size = 0,
 }
 
 pub fn Host.new() -> Host { Host {} }
@@ -96,6 +115,7 @@ pub fn Host.remove_guest(edit self, id: GuestId) fails Problem {
   slot = @slot_of(id)
   @page_count -= @guests[slot].pages.size
   for held in @guests[slot].pages {
+    if held.is_merged(@copies) { @merges_dropped += 1 }
     if held is :settled(copy_id) { _ = @copies.release(copy_id) }
   }
 
@@ -129,6 +149,7 @@ pub fn Host.write(edit self, id: GuestId, address: Int, bytes: [u8]) fails Probl
   var done = 0
   while done < bytes.size {
     (number, offset, size) = first_piece(address + done, bytes.size - done)
+    if guest.pages[number].is_merged(@copies) { @merges_undone += 1 }
     guest.pages[number].write(edit @copies, offset, bytes[done..done + size])
     done += size
   }
@@ -159,7 +180,10 @@ pub fn Host.scan(edit self, budget: Budget = default_budget) -> Step {
     visit = guest.pages[@cursor.page].visit(edit @copies, budget - step.work)
     step.work += visit.work
     match visit.outcome {
-      :merged => step.merged += 1
+      :merged => {
+        step.merged += 1
+        @merges += 1
+      }
       :changing => step.changing += 1
       :already_settled | :no_twin => {}
       // Trying again with the same budget would hold up every other page for good.
@@ -174,6 +198,16 @@ pub fn Host.scan(edit self, budget: Budget = default_budget) -> Step {
   @cursor = Cursor {}
   step.finished_pass = true
   step
+}
+
+pub fn Host.stats(self) -> Stats {
+  Stats {
+    guest_pages: @page_count,
+    resident_pages: @page_count - (@merges - @merges_undone - @merges_dropped),
+    merges: @merges,
+    merges_undone: @merges_undone,
+    merges_dropped: @merges_dropped,
+  }
 }
 
 fn Host.slot_of(self, id: GuestId) -> Size fails Problem {
