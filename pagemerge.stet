@@ -65,7 +65,7 @@ pub data Stats {
   merges: Size,
   // Merges that a write has undone.
   merges_undone: Size,
-  // Merges that ended because a guest was removed.
+  // Merges that ended because a guest was removed, or its owner stopped allowing sharing.
   merges_dropped: Size,
 }
 
@@ -120,6 +120,19 @@ pub fn Host.remove_guest(edit self, id: GuestId) fails Problem {
   }
 
   @guests[slot] = Guest { serial: none, sharing: :refused, pages: [] }
+}
+
+// Changes whether a guest's pages may be merged. Refusing separates all of them before it returns.
+pub fn Host.set_sharing(edit self, id: GuestId, sharing: Sharing) fails Problem {
+  slot = @slot_of(id)
+  edit guest = @guests[slot]
+  guest.sharing = sharing
+  if sharing is :allowed { return }
+
+  for edit held in guest.pages {
+    if held.is_merged(@copies) { @merges_dropped += 1 }
+    held.separate(edit @copies)
+  }
 }
 
 // Returns the number of bytes in a guest's memory.
