@@ -33,3 +33,20 @@ pub fn run_passes(edit host: Host, count: Size, budget: Budget = default_budget)
     while not host.scan(budget).finished_pass {}
   }
 }
+
+// Returns one of 2^64 different pages that all have the checksum of a page of zeros. Its fifth word
+// cancels what its first word did to the first lane of XXH64.
+pub fn colliding_page(number: u64) -> List<u8> {
+  var bytes = List.filled(page_size, u8(0))
+  bytes.store_le64(0, number)
+  bytes.store_le64(32, (first_lane_after(0) -% first_lane_after(number)) *% inverse_of_prime_2)
+  bytes
+}
+
+const prime_1: u64 = 0x9e37_79b1_85eb_ca87
+const prime_2: u64 = 0xc2b2_ae3d_27d4_eb4f
+const inverse_of_prime_2: u64 = 0x0ba7_9078_168d_4baf
+
+fn first_lane_after(word: u64) -> u64 {
+  (prime_1 +% prime_2 +% word *% prime_2).rotate_left(31) *% prime_1
+}
