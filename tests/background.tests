@@ -1,0 +1,54 @@
+// Guests and a scanner that run as separate tasks, and share one Host through a port.
+import pagemerge { GuestId, Host, min_budget, page_size }
+import tasks
+import ./helpers { bytes_at }
+
+type Machine { host: Host }
+
+shared port Memory = Machine { start, store, load, scan, saved_pages }
+
+fn Machine.start(edit self) -> GuestId {
+  @host.add_guest(3, :allowed) catch _ { panic("no room") }
+}
+
+fn Machine.store(edit self, guest: GuestId, number: Int, byte: u8) {
+  @host.write(guest, number * page_size, [byte]) catch e { panic("{e}") }
+}
+
+fn Machine.load(self, guest: GuestId, number: Int) -> u8 {
+  bytes_at(@host, guest, number * page_size, 1)[0] catch e { panic("{e}") }
+}
+
+fn Machine.scan(edit self) { _ = @host.scan(4 * min_budget) }
+
+fn Machine.saved_pages(self) -> Int { @host.stats().saved_pages() }
+
+// Every guest writes the same values at its own pace, so pages keep merging and separating.
+fn run_guest(pace: Duration) {
+  guest = Memory.start()
+  var expected = [u8(0); 3]
+  for round in 0..12 {
+    expected[round % 3] = u8(round / 3 + 1)
+    Memory.store(guest, round % 3, expected[round % 3])
+    _ = tasks.sleep(pace)
+    for number in 0..3 { expect Memory.load(guest, number) == expected[number] }
+  }
+}
+
+fn run_scanner() {
+  for _ in 0..600 {
+    Memory.scan()
+    _ = tasks.sleep(1ms)
+  }
+}
+
+test "guests read their own bytes while a scanner runs beside them"
+    with Memory = Machine { host: Host.new() } {
+  _ = tasks.all(
+    () => run_scanner(),
+    () => tasks.map([3ms, 7ms, 11ms, 20ms], pace => run_guest(pace)),
+  )
+
+  // All twelve pages ended up the same.
+  expect Memory.saved_pages() == 11
+}

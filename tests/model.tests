@@ -1,0 +1,168 @@
+// Runs a Host beside plain memory that shares nothing, and checks every rule after every action.
+import pagemerge { GuestId, Host, Sharing, default_budget, min_budget, page_size }
+import random
+import ./helpers { bytes_at, colliding_page, run_passes }
+
+const guest_count = 3
+const pages_each = 3
+
+type Who = Int where 0 <= it < guest_count
+type PageNumber = Int where 0 <= it < pages_each
+
+// There are few contents so that twins are common, and all of them have one checksum.
+type Content = Int where 0 <= it < 3
+
+type Action =
+  | fill(Who, PageNumber, Content)
+  | poke_across(Who, PageNumber, Bool)
+  | scan(u8)
+  | finish_pass
+  | set_sharing(Who, Sharing)
+  | restart(Who, Sharing)
+
+// A page needs one visit to be seen unchanged and another to merge, and they're in different
+// passes.
+type Age = written | visited | seen_in_an_earlier_pass | old_enough
+
+type Plain { id: GuestId, sharing: Sharing, memory: List<u8>, ages: List<Age> }
+
+type World { host: Host, guests: List<Plain>, merges: Int = 0, undone: Int = 0 }
+
+fn start_guest(edit host: Host, sharing: Sharing) -> Plain {
+  Plain {
+    id: host.add_guest(pages_each, sharing),
+    sharing,
+    memory: List.filled(pages_each * page_size, u8(0)),
+    ages: List.filled(pages_each, Age.written),
+  }
+}
+
+fn World.new() -> World {
+  var host = Host.new(), guests = List<Plain>()
+  for _ in 0..guest_count { guests.push(start_guest(edit host, :allowed)) }
+  World { host, guests }
+}
+
+fn Plain.page(self, number: Int) -> [u8] { @memory.chunk(number, page_size) }
+
+fn World.act(edit self, action: Action) {
+  match action {
+    :fill(who, number, content) => @write(who, number * page_size, colliding_page(u64(content)))
+    :poke_across(who, number, bit) => @write(who, max(number * page_size - 1, 0), [u8(Int(bit)); 2])
+    :scan(extra) => _ = @scan(min_budget + Int(extra))
+    :finish_pass => while not @scan(default_budget) {}
+    :set_sharing(who, sharing) => {
+      @host.set_sharing(@guests[who].id, sharing)
+      @guests[who].sharing = sharing
+    }
+    :restart(who, sharing) => {
+      @host.remove_guest(@guests[who].id)
+      @guests[who] = start_guest(edit @host, sharing)
+    }
+  }
+
+  @check()
+}
+
+fn World.write(edit self, who: Who, address: Int, bytes: [u8]) {
+  saved_before = @saved_pages()
+  edit guest = @guests[who]
+  @host.write(guest.id, address, bytes)
+  guest.memory[address..address + bytes.size].copy_from(bytes)
+  for number in address / page_size..=(address + bytes.size - 1) / page_size {
+    guest.ages[number] = :written
+  }
+
+  @undone += saved_before - @saved_pages()
+}
+
+// Returns whether the step finished a pass.
+fn World.scan(edit self, budget: Int) -> Bool {
+  saved_before = @saved_pages()
+  step = @host.scan(budget)
+  expect step.work <= budget and step.merged == @saved_pages() - saved_before
+  @merges += step.merged
+  for edit guest in @guests {
+    for edit age in guest.ages {
+      age = match age {
+        :written | :visited => if step.finished_pass { :seen_in_an_earlier_pass } else { :visited }
+        :seen_in_an_earlier_pass | :old_enough => :old_enough
+      }
+    }
+  }
+
+  step.finished_pass
+}
+
+// Returns the contents of each page that passes the test.
+fn World.pages_where(self, wanted: fn(Plain, Int) -> Bool) -> List<[u8]> {
+  var out = List<[u8]>()
+  for guest in @guests {
+    for number in 0..pages_each {
+      if wanted(guest, number) { out.push(guest.page(number)) }
+    }
+  }
+
+  out
+}
+
+fn World.merged_pages(self) -> List<[u8]> {
+  @pages_where((guest, number) => @host.is_merged(guest.id, number * page_size))
+}
+
+fn World.saved_pages(self) -> Int { duplicates(@merged_pages()) }
+
+// Counts the pages that are equal to an earlier one.
+fn duplicates(pages: [[u8]]) -> Int {
+  var count = 0
+  for at, page in pages { count += Int(pages[..at].has(page)) }
+  count
+}
+
+fn World.check(self) {
+  merged = @merged_pages()
+  for guest in @guests {
+    expect bytes_at(@host, guest.id, 0, guest.memory.size) == guest.memory
+    for number in 0..pages_each {
+      if not @host.is_merged(guest.id, number * page_size) { continue }
+      expect guest.sharing is :allowed and guest.ages[number] is :old_enough
+      expect merged.count(page => page == guest.page(number)) >= 2
+    }
+  }
+
+  stats = @host.stats()
+  expect stats.guest_pages == guest_count * pages_each and stats.saved_pages() == @saved_pages()
+  expect stats.merges == @merges and stats.merges_undone == @undone
+}
+
+// Once the writes stop, every twin that's allowed to merge does so within 18 whole passes.
+fn World.check_that_it_settles(edit self) {
+  for _ in 0..19 { @act(:finish_pass) }
+  expect @saved_pages() == duplicates(@pages_where((guest, _) => guest.sharing is :allowed))
+}
+
+test "a host agrees with plain memory" (actions: List<Action>) {
+  var world = World.new()
+  for action in actions { world.act(action) }
+  world.check_that_it_settles()
+}
+
+// Generated lists are short, and seldom scan enough for a page to be merged many times over.
+test "a host agrees with plain memory over a long run" {
+  var world = World.new(), rng = random.new(each(0..3))
+  for _ in 0..1500 {
+    who = rng.below(guest_count)
+    sharing: Sharing = if rng.chance(0.8) { :allowed } else { :refused }
+    world.act(match rng.below(40) {
+      0 => :restart(who, sharing)
+      1..=2 => :set_sharing(who, sharing)
+      3..=4 => :poke_across(who, rng.below(pages_each), rng.chance(0.5))
+      5..=12 => :fill(who, rng.below(pages_each), rng.below(3))
+      13..=15 => :finish_pass
+      else => :scan(u8(rng.below(256)))
+    })
+  }
+
+  expect world.undone > 20
+  world.check_that_it_settles()
+}
