@@ -11,7 +11,6 @@ pub type PageBytes = Box<[u8; page_size]>
 
 pub type CopyId = NodeId
 
-// A slot has bytes just while it has users.
 type Slot { bytes: PageBytes? = none, users: u32 = 0 }
 
 // A copy's id numbers both its slot and its node. The first `count` items of `ids` mean nothing,
@@ -22,15 +21,30 @@ pub type Copies {
   ids: List<CopyId> = [],
   pub readonly count: Size = 0,
 }
+  // A slot holds memory just while it has users, and `count` is the number that do.
+  claim every slot in @slots { (slot.bytes is none) == (slot.users == 0) }
+  claim @count == @slots.count(slot => slot.bytes is not none)
+  // No slot that's in use can be handed out again.
+  claim @ids.size == @slots.size
+  claim every at in @count..@ids.size { @ids[at] < @slots.size and @slots[@ids[at]].users == 0 }
+  claim every j in @count..@ids.size {
+    every i in @count..j { @ids[i] != @ids[j] }
+  }
 
 pub type Outcome = twin(CopyId) | no_twin(Spot) | unfinished
 
 pub data Search { outcome: Outcome, comparisons: Size }
 
-pub fn Copies.new() -> Copies { Copies {} }
+pub fn Copies.new() -> Copies {
+  claim result.count == 0 and every id: CopyId { result.user_count(id) == 0 }
+
+  Copies {}
+}
 
 // Makes room for `size` copies, so that `add` never has to allocate.
 pub fn Copies.grow_to(edit self, size: u32) {
+  claim @count == old @count and every id: CopyId { @is_as_in(old self, id) }
+
   for id in @slots.size..size {
     @slots.push(Slot {})
     @ids.push(u32(id))
@@ -40,18 +54,26 @@ pub fn Copies.grow_to(edit self, size: u32) {
 }
 
 pub fn Copies.bytes(self, id: CopyId) -> [u8] {
+  claim result == @contents(id) and @user_count(id) > 0 and result.size == page_size
+
   some(bytes) = @slots[id].bytes else panic("a page points only at a copy that exists")
   bytes.value
 }
 
-pub fn Copies.users(self, id: CopyId) -> Size { @slots[id].users }
+pub fn Copies.users(self, id: CopyId) -> Size {
+  claim result == @user_count(id)
+
+  @slots[id].users
+}
 
 pub fn Copies.checksum(self, id: CopyId) -> u64 { @tree.checksum(id) }
 
 // Looks for a copy of `bytes`, and gives up if that takes more than `max_comparisons` comparisons
 // of whole pages. It only takes more than one if different pages have the same checksum.
 pub fn Copies.search(self, bytes: [u8], checksum: u64, max_comparisons: Int) -> Search {
-  require bytes.size == page_size
+  require bytes.size == page_size, max_comparisons >= 0
+  claim if result.outcome is :twin(id) { @contents(id) == bytes and @user_count(id) > 0 }
+  claim result.comparisons <= max_comparisons
 
   var spot = @tree.seek(Spot.top(), checksum), comparisons = 0
   while @tree.node_at(spot) is some(id) {
@@ -67,6 +89,7 @@ pub fn Copies.search(self, bytes: [u8], checksum: u64, max_comparisons: Int) -> 
 // Returns the side of `other` that `bytes` belongs on, or none if all of their bytes are equal.
 fn side_of(bytes: [u8], other: [u8]) -> Side? {
   require bytes.size == other.size
+  claim (result is none) == (bytes == other)
 
   at = bytes.common_prefix(other).size
   if at == bytes.size { none } else if bytes[at] < other[at] { :left } else { :right }
@@ -77,16 +100,32 @@ pub fn Copies.next_id(self) -> CopyId { @ids[@count] }
 
 // Makes `bytes` a copy with one user, at the spot where a search has just failed to find them.
 pub fn Copies.add(edit self, spot: Spot, take bytes: PageBytes, checksum: u64) {
+  spec added = (old self).next_id()
+
+  claim (old self).user_count(added) == 0 and @user_count(added) == 1
+  claim @contents(added) == (old bytes).value and @count == old @count + 1
+  claim every other: CopyId { other == added or @is_as_in(old self, other) }
+
   id = @next_id()
   @count += 1
   @slots[id] = Slot { bytes, users: 1 }
   @tree.insert(spot, id, checksum)
 }
 
-pub fn Copies.join(edit self, id: CopyId) { @slots[id].users += 1 }
+pub fn Copies.join(edit self, id: CopyId) {
+  require @users(id) > 0
+  claim @user_count(id) == (old self).user_count(id) + 1
+  claim @contents(id) == (old self).contents(id) and @count == old @count
+  claim every other: CopyId { other == id or @is_as_in(old self, other) }
+
+  @slots[id].users += 1
+}
 
 // Takes one user off a copy. The last user gets the copy's memory, and the copy is gone.
 pub fn Copies.release(edit self, id: CopyId) -> PageBytes? {
+  claim @has_lost_a_user(old self, id) and (result is none) == (@user_count(id) > 0)
+  claim if result is some(bytes) { bytes.value == (old self).contents(id) }
+
   @slots[id].users -= 1
   if @slots[id].users > 0 { return none }
 
@@ -98,6 +137,29 @@ pub fn Copies.release(edit self, id: CopyId) -> PageBytes? {
 
 // Takes one user off a copy, and gives it bytes of its own. They're copied only if others remain.
 pub fn Copies.leave(edit self, id: CopyId) -> PageBytes {
+  claim @has_lost_a_user(old self, id) and result.value == (old self).contents(id)
+
   if @release(id) is some(bytes) { return bytes }
   @slots[id].bytes else panic("a copy that has users has bytes")
+}
+
+// The claims are written in terms of these definitions, which are never compiled.
+
+pub spec fn Copies.user_count(self, id: CopyId) -> Int {
+  if id < @slots.size { @slots[id].users } else { 0 }
+}
+
+pub spec fn Copies.contents(self, id: CopyId) -> [u8] {
+  if id < @slots.size and @slots[id].bytes is some(bytes) { bytes.value } else { [] }
+}
+
+pub spec fn Copies.is_as_in(self, before: Copies, id: CopyId) -> Bool {
+  @user_count(id) == before.user_count(id) and @contents(id) == before.contents(id)
+}
+
+pub spec fn Copies.has_lost_a_user(self, before: Copies, id: CopyId) -> Bool {
+  @user_count(id) == before.user_count(id) - 1
+    and (@user_count(id) == 0 or @contents(id) == before.contents(id))
+    and @count == before.count - Int(@user_count(id) == 0)
+    and every other: CopyId { other == id or @is_as_in(before, other) }
 }

@@ -23,10 +23,14 @@ pub type Outcome = already_settled | changing | no_twin | merged | over_budget
 pub data Visit { outcome: Outcome, work: Size }
 
 pub fn Page.zeros() -> Page {
+  claim result is :own(own) and own.history.is_written and own.bytes.value == [u8(0); page_size]
+
   :own(OwnPage { bytes: Box.of([u8(0); page_size]), history: History.new() })
 }
 
 pub fn Page.bytes(self, copies: Copies) -> [u8] {
+  claim result == @contents(copies) and result.size == page_size
+
   match self {
     :own(own) => own.bytes.value
     :settled(id) => copies.bytes(id)
@@ -34,11 +38,18 @@ pub fn Page.bytes(self, copies: Copies) -> [u8] {
 }
 
 pub fn Page.is_merged(self, copies: Copies) -> Bool {
+  claim result == @has_twin(copies)
+
   self is :settled(id) and copies.users(id) > 1
 }
 
 // Gives the page bytes of its own, if it has none.
 pub fn Page.separate(edit self, edit copies: Copies) {
+  claim self is :own(_) and @contents(copies) == (old self).contents(old copies)
+  claim if (old self).is_written() { @is_written() }
+  claim others_are_untouched(old self, old copies, self, copies)
+  claim memory(self, copies) == memory(old self, old copies) + Int((old self).has_twin(old copies))
+
   :settled(id) = self else return
   history = History.new(copies.checksum(id))
   self = :own(OwnPage { bytes: copies.leave(id), history })
@@ -46,6 +57,16 @@ pub fn Page.separate(edit self, edit copies: Copies) {
 
 pub fn Page.write(edit self, edit copies: Copies, offset: Size, bytes: [u8]) {
   require offset + bytes.size <= page_size
+  spec before = (old self).contents(old copies)
+
+  claim @is_written()
+  claim every at in 0..page_size {
+    @contents(copies)[at]
+      == if offset <= at < offset + bytes.size { bytes[at - offset] } else { before[at] }
+  }
+
+  claim others_are_untouched(old self, old copies, self, copies)
+  claim memory(self, copies) == memory(old self, old copies) + Int((old self).has_twin(old copies))
 
   @separate(edit copies)
   :own(own) = edit self else panic("the page has just been separated")
@@ -56,6 +77,11 @@ pub fn Page.write(edit self, edit copies: Copies, offset: Size, bytes: [u8]) {
 // Visits the page, and does at most `budget` units of work. If that isn't enough, nothing changes.
 pub fn Page.visit(edit self, edit copies: Copies, budget: Int) -> Visit {
   require budget >= look_cost
+  claim @contents(copies) == (old self).contents(old copies)
+  claim if (old self).is_written() { self is :own(_) }
+  claim look_cost <= result.work <= budget
+  claim others_are_untouched(old self, old copies, self, copies)
+  claim memory(self, copies) == memory(old self, old copies) - Int(result.outcome is :merged)
 
   :own(own) = edit self else return Visit { outcome: :already_settled, work: look_cost }
   if own.history.rest > 0 or own.history.is_written { return own.pass_over(budget) }
@@ -91,4 +117,39 @@ fn OwnPage.pass_over(edit self, budget: Int) -> Visit {
   if budget < look_cost + page_cost { return Visit { outcome: :over_budget, work: look_cost } }
   @history.note_checksum(xxh.xxh64(@bytes.value))
   Visit { outcome: :changing, work: look_cost + page_cost }
+}
+
+// The claims are written in terms of these definitions, which are never compiled.
+
+pub spec fn Page.contents(self, copies: Copies) -> [u8] {
+  match self {
+    :own(own) => own.bytes.value
+    :settled(id) => copies.contents(id)
+  }
+}
+
+pub spec fn Page.points_at(self, id: CopyId) -> Bool { self is :settled(its) and its == id }
+
+pub spec fn Page.has_twin(self, copies: Copies) -> Bool {
+  self is :settled(id) and copies.user_count(id) > 1
+}
+
+// Whether it's new, or was written since the scanner last read it.
+pub spec fn Page.is_written(self) -> Bool { self is :own(own) and own.history.is_written }
+
+// The pages of memory that this page and all the copies hold between them.
+pub spec fn memory(page: Page, copies: Copies) -> Int { Int(page is :own(_)) + copies.count }
+
+// Across a change to one page, each copy keeps its other users, and its bytes if it has any such.
+pub spec fn others_are_untouched(
+  page: Page,
+  copies: Copies,
+  new_page: Page,
+  new_copies: Copies,
+) -> Bool {
+  every id: CopyId {
+    others = copies.user_count(id) - Int(page.points_at(id))
+    new_copies.user_count(id) == others + Int(new_page.points_at(id))
+      and (others <= 0 or new_copies.contents(id) == copies.contents(id))
+  }
 }
