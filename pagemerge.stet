@@ -5,8 +5,9 @@
 
 pub module
 
-import ./copies { Copies }
-import ./page { Page }
+import ./copies
+import ./memory { Memory }
+import ./page
 
 pub const page_size = copies.page_size
 
@@ -23,7 +24,7 @@ pub const default_budget = 4096
 pub type Budget = Int where it >= min_budget
 
 // Whether a guest's owner lets its pages be merged, with each other or with those of other guests.
-pub type Sharing = allowed | refused
+pub type Sharing = memory.Sharing
 
 // Names a guest of one Host. Once that guest is removed, the id never names another.
 pub type GuestId { slot: Size, serial: Size }
@@ -73,116 +74,80 @@ pub fn Stats.saved_pages(self) -> Int { @guest_pages - @resident_pages }
 
 pub fn Stats.saved_bytes(self) -> Int { @saved_pages() * page_size }
 
-// A slot whose guest was removed has no serial and no pages.
-type Guest { serial: Size?, sharing: Sharing, pages: List<Page> }
-
 // The page that the scanner visits next.
 type Cursor { slot: Size = 0, page: Size = 0 }
 
 // It's unique so that gigabytes of memory are never copied by accident.
 pub unique type Host {
-  guests: List<Guest> = [],
-  copies: Copies = Copies.new(),
+  memory: Memory = Memory.new(),
   next_serial: Size = 0,
-  page_count: Size = 0,
   cursor: Cursor = Cursor {},
-  merges: Size = 0,
-  merges_undone: Size = 0,
-  merges_dropped: Size = 0,
 }
 
 pub fn Host.new() -> Host { Host {} }
 
 // Adds a guest whose memory is all zeros. Each of its pages is allocated at once.
 pub fn Host.add_guest(edit self, page_count: Size, sharing: Sharing) -> GuestId fails Problem {
-  if page_count > max_pages - @page_count { fail :too_many_pages }
+  if page_count > max_pages - @memory.page_count { fail :too_many_pages }
 
-  slot = @guests.find_where(guest => guest.serial is none) else @guests.size
-  id = GuestId { slot, serial: @next_serial }
-  pages = List.filled_by(page_count, _ => Page.zeros())
-  guest = Guest { serial: id.serial, sharing, pages }
-  if slot < @guests.size { @guests[slot] = guest } else { @guests.push(guest) }
+  serial = @next_serial
   @next_serial += 1
-  @page_count += page_count
-
-  // Every page might need a copy, and making room now keeps allocation out of scan steps.
-  @copies.grow_to(u32(@page_count))
-  id
+  GuestId { slot: @memory.add_guest(serial, page_count, sharing), serial }
 }
 
 // Removes a guest, and frees its memory.
 pub fn Host.remove_guest(edit self, id: GuestId) fails Problem {
-  slot = @slot_of(id)
-  @page_count -= @guests[slot].pages.size
-  for held in @guests[slot].pages {
-    if held.is_merged(@copies) { @merges_dropped += 1 }
-    if held is :settled(copy_id) { _ = @copies.release(copy_id) }
-  }
-
-  @guests[slot] = Guest { serial: none, sharing: :refused, pages: [] }
+  @memory.remove_guest(@slot_of(id))
 }
 
 // Changes whether a guest's pages may be merged. Refusing separates all of them before it returns.
 pub fn Host.set_sharing(edit self, id: GuestId, sharing: Sharing) fails Problem {
-  slot = @slot_of(id)
-  edit guest = @guests[slot]
-  guest.sharing = sharing
-  if sharing is :allowed { return }
-
-  for edit held in guest.pages {
-    if held.is_merged(@copies) { @merges_dropped += 1 }
-    held.separate(edit @copies)
-  }
+  @memory.set_sharing(@slot_of(id), sharing)
 }
 
 // Returns the number of bytes in a guest's memory.
 pub fn Host.memory_size(self, id: GuestId) -> Int fails Problem {
-  @guests[@slot_of(id)].pages.size * page_size
+  @memory.guests[@slot_of(id)].pages.size * page_size
 }
 
 // Fills `out` from the guest's memory, starting at `address`.
 pub fn Host.read(self, id: GuestId, address: Int, edit out: [u8]) fails Problem {
-  guest = @guests[@slot_of(id)]
-  if not guest.contains(address, out.size) { fail :out_of_range }
+  @check_range(id, address, out.size)
 
   var done = 0
   while done < out.size {
     (number, offset, size) = first_piece(address + done, out.size - done)
-    out[done..done + size].copy_from(guest.pages[number].bytes(@copies)[offset..offset + size])
+    out[done..done + size].copy_from(@memory.bytes(id.slot, number)[offset..offset + size])
     done += size
   }
 }
 
 // Stores `bytes` in the guest's memory, starting at `address`. If it fails, nothing is written.
 pub fn Host.write(edit self, id: GuestId, address: Int, bytes: [u8]) fails Problem {
-  slot = @slot_of(id)
-  edit guest = @guests[slot]
-  if not guest.contains(address, bytes.size) { fail :out_of_range }
+  @check_range(id, address, bytes.size)
 
   var done = 0
   while done < bytes.size {
     (number, offset, size) = first_piece(address + done, bytes.size - done)
-    if guest.pages[number].is_merged(@copies) { @merges_undone += 1 }
-    guest.pages[number].write(edit @copies, offset, bytes[done..done + size])
+    @memory.write(id.slot, number, offset, bytes[done..done + size])
     done += size
   }
 }
 
 // Whether the page that holds `address` shares its bytes with another.
 pub fn Host.is_merged(self, id: GuestId, address: Int) -> Bool fails Problem {
-  guest = @guests[@slot_of(id)]
-  if not guest.contains(address, 1) { fail :out_of_range }
-  guest.pages[address / page_size].is_merged(@copies)
+  @check_range(id, address, 1)
+  @memory.is_merged(id.slot, address / page_size)
 }
 
 // Visits pages from where the last step stopped, until the budget is spent or the pass ends. A step
 // never starts a second pass, so guests get to run between any two visits to a page.
 pub fn Host.scan(edit self, budget: Budget = default_budget) -> Step {
   var step = Step {}
-  while @cursor.slot < @guests.size {
+  while @cursor.slot < @memory.guests.size {
     if step.work == budget { return step }
 
-    edit guest = @guests[@cursor.slot]
+    guest = @memory.guests[@cursor.slot]
     if guest.sharing is :refused or @cursor.page >= guest.pages.size {
       @cursor = Cursor { slot: @cursor.slot + 1 }
       step.work += page.look_cost
@@ -190,13 +155,10 @@ pub fn Host.scan(edit self, budget: Budget = default_budget) -> Step {
     }
 
     had_whole_budget = step.work == 0
-    visit = guest.pages[@cursor.page].visit(edit @copies, budget - step.work)
+    visit = @memory.visit(@cursor.slot, @cursor.page, budget - step.work)
     step.work += visit.work
     match visit.outcome {
-      :merged => {
-        step.merged += 1
-        @merges += 1
-      }
+      :merged => step.merged += 1
       :changing => step.changing += 1
       :already_settled | :no_twin => {}
       // Trying again with the same budget would hold up every other page for good.
@@ -215,21 +177,21 @@ pub fn Host.scan(edit self, budget: Budget = default_budget) -> Step {
 
 pub fn Host.stats(self) -> Stats {
   Stats {
-    guest_pages: @page_count,
-    resident_pages: @page_count - (@merges - @merges_undone - @merges_dropped),
-    merges: @merges,
-    merges_undone: @merges_undone,
-    merges_dropped: @merges_dropped,
+    guest_pages: @memory.page_count,
+    resident_pages: @memory.resident_pages(),
+    merges: @memory.merges,
+    merges_undone: @memory.merges_undone,
+    merges_dropped: @memory.merges_dropped,
   }
 }
 
 fn Host.slot_of(self, id: GuestId) -> Size fails Problem {
-  if @guests.get(id.slot) is some(guest) and guest.serial == id.serial { return id.slot }
+  if @memory.guests.get(id.slot) is some(guest) and guest.serial == id.serial { return id.slot }
   fail :no_such_guest
 }
 
-fn Guest.contains(self, address: Int, size: Size) -> Bool {
-  0 <= address <= @pages.size * page_size - size
+fn Host.check_range(self, id: GuestId, address: Int, size: Size) fails Problem {
+  if not 0 <= address <= @memory_size(id) - size { fail :out_of_range }
 }
 
 // Returns the page number, offset and size of the part of a range that lies in its first page.
