@@ -2,7 +2,7 @@
 //
 // Each method here changes one page or one slot, and leaves all of those consistent.
 
-import ./copies { Copies }
+import ./copies { Copies, CopyId, page_size }
 import ./page { Page, Visit }
 
 // Whether a guest's owner lets its pages be merged, with each other or with those of other guests.
@@ -19,11 +19,31 @@ pub type Memory {
   pub readonly merges_undone: Size = 0,
   pub readonly merges_dropped: Size = 0,
 }
+  // A copy knows how many pages point at it, so it's never freed while one does.
+  claim every id: CopyId { @copies.user_count(id) == pages_pointing_at(@guests, id) }
+  // A guest that refuses sharing holds all of its own bytes.
+  claim every guest in @guests {
+    guest.sharing is :allowed or every held in guest.pages { held is :own(_) }
+  }
+  // The counts add up to the memory that's really held.
+  claim @page_count == @guests.sum(guest => guest.pages.size)
+  claim @page_count - (@merges - @merges_undone - @merges_dropped)
+    == own_pages(@guests) + @copies.count
 
-pub fn Memory.new() -> Memory { Memory {} }
+pub fn Memory.new() -> Memory {
+  claim result.guests.is_empty()
+
+  Memory {}
+}
 
 // Adds a guest whose memory is all zeros, and returns its slot.
 pub fn Memory.add_guest(edit self, serial: Size, page_count: Size, sharing: Sharing) -> Size {
+  claim result < @guests.size and @guests[result].serial == serial
+  claim @guests[result].sharing == sharing and @guests[result].pages.size == page_count
+  claim every number in 0..page_count { @contents(result, number) == [u8(0); page_size] }
+  claim result == old @guests.size or (old @guests)[result].serial is none
+  claim @keeps_other_guests(old self, result)
+
   slot =
     @guests.find_where(guest => guest.pages.is_empty() and guest.serial is none) else @guests.size
   guest = Guest { serial, sharing, pages: List.filled_by(page_count, _ => Page.zeros()) }
@@ -36,11 +56,22 @@ pub fn Memory.add_guest(edit self, serial: Size, page_count: Size, sharing: Shar
 }
 
 pub fn Memory.remove_guest(edit self, slot: Size) {
-  while not @guests[slot].pages.is_empty() { @drop_last_page(slot) }
+  claim @guests.size == old @guests.size and @guests[slot].serial is none
+  claim @keeps_other_guests(old self, slot)
+
+  while not @guests[slot].pages.is_empty() {
+    invariant @guests.size == old @guests.size and @keeps_other_guests(old self, slot)
+
+    @drop_last_page(slot)
+  }
+
   @guests[slot] = Guest { serial: none, sharing: :refused, pages: [] }
 }
 
 fn Memory.drop_last_page(edit self, slot: Size) {
+  claim @guests.size == old @guests.size and @keeps_other_guests(old self, slot)
+  claim @guests[slot].pages.size == (old @guests)[slot].pages.size - 1
+
   last = @guests[slot].pages.pop() else panic("the guest has a page")
   if last.is_merged(@copies) { @merges_dropped += 1 }
   if last is :settled(id) { _ = @copies.release(id) }
@@ -48,33 +79,67 @@ fn Memory.drop_last_page(edit self, slot: Size) {
 }
 
 pub fn Memory.set_sharing(edit self, slot: Size, sharing: Sharing) {
+  claim @guests.size == old @guests.size and @keeps_other_guests(old self, slot)
+  claim @guests[slot].sharing == sharing and @keeps_guest_memory(old self, slot)
+
   if sharing is :refused {
-    for number in 0..@guests[slot].pages.size { @separate(slot, number) }
+    for number in 0..@guests[slot].pages.size {
+      invariant @has_guests_of(old self) and @has_contents_of(old self)
+      invariant every s: Int { @keeps_writes_marked(old self, s) }
+      invariant every done in 0..number { @guests[slot].pages[done] is :own(_) }
+
+      @separate(slot, number)
+    }
   }
 
   @guests[slot].sharing = sharing
 }
 
 fn Memory.separate(edit self, slot: Size, number: Size) {
+  claim @guests[slot].pages[number] is :own(_)
+  claim if (old self).is_written(slot, number) { @is_written(slot, number) }
+  claim @contents(slot, number) == (old self).contents(slot, number)
+  claim @keeps_other_pages(old self, slot, number)
+
   if @is_merged(slot, number) { @merges_dropped += 1 }
   @guests[slot].pages[number].separate(edit @copies)
 }
 
 pub fn Memory.bytes(self, slot: Size, number: Size) -> [u8] {
+  claim result == @contents(slot, number) and result.size == page_size
+
   @guests[slot].pages[number].bytes(@copies)
 }
 
 pub fn Memory.is_merged(self, slot: Size, number: Size) -> Bool {
+  claim result == @guests[slot].pages[number].has_twin(@copies)
+
   @guests[slot].pages[number].is_merged(@copies)
 }
 
 pub fn Memory.write(edit self, slot: Size, number: Size, offset: Size, bytes: [u8]) {
+  spec before = (old self).contents(slot, number)
+
+  claim every at in 0..page_size {
+    @contents(slot, number)[at]
+      == if offset <= at < offset + bytes.size { bytes[at - offset] } else { before[at] }
+  }
+
+  claim @is_written(slot, number)
+  claim @keeps_other_pages(old self, slot, number)
+  claim @merges == old @merges and @merges_dropped == old @merges_dropped
+  claim @merges_undone == old @merges_undone + Int((old self).is_merged(slot, number))
+
   if @is_merged(slot, number) { @merges_undone += 1 }
   @guests[slot].pages[number].write(edit @copies, offset, bytes)
 }
 
 pub fn Memory.visit(edit self, slot: Size, number: Size, budget: Int) -> Visit {
   require @guests[slot].sharing is :allowed
+  claim @contents(slot, number) == (old self).contents(slot, number)
+  claim if (old self).is_written(slot, number) { @guests[slot].pages[number] is :own(_) }
+  claim @keeps_other_pages(old self, slot, number)
+  claim page.look_cost <= result.work <= budget
 
   visit = @guests[slot].pages[number].visit(edit @copies, budget)
   if visit.outcome is :merged { @merges += 1 }
@@ -82,5 +147,77 @@ pub fn Memory.visit(edit self, slot: Size, number: Size, budget: Int) -> Visit {
 }
 
 pub fn Memory.resident_pages(self) -> Int {
+  claim result == own_pages(@guests) + @copies.count
+
   @page_count - (@merges - @merges_undone - @merges_dropped)
+}
+
+// The claims are written in terms of these definitions, which are never compiled.
+
+spec fn pages_pointing_at(guests: [Guest], id: CopyId) -> Int {
+  guests.sum(guest => guest.pages.count(held => held.points_at(id)))
+}
+
+pub spec fn own_pages(guests: [Guest]) -> Int {
+  guests.sum(guest => guest.pages.count(held => held is :own(_)))
+}
+
+pub spec fn Memory.has_page(self, slot: Int, number: Int) -> Bool {
+  0 <= slot < @guests.size and 0 <= number < @guests[slot].pages.size
+}
+
+pub spec fn Memory.contents(self, slot: Int, number: Int) -> [u8] {
+  if @has_page(slot, number) { @guests[slot].pages[number].contents(@copies) } else { [] }
+}
+
+pub spec fn Memory.is_written(self, slot: Int, number: Int) -> Bool {
+  @has_page(slot, number) and @guests[slot].pages[number].is_written()
+}
+
+pub spec fn Memory.keeps_writes_marked(self, before: Memory, slot: Int) -> Bool {
+  every number: Int {
+    not before.is_written(slot, number) or @is_written(slot, number)
+  }
+}
+
+// Whether the same guests are in the same slots, with the same sizes and permissions.
+pub spec fn Memory.has_guests_of(self, before: Memory) -> Bool {
+  @guests.size == before.guests.size and every slot, guest in before.guests {
+    @guests[slot].serial == guest.serial
+      and @guests[slot].sharing == guest.sharing
+      and @guests[slot].pages.size == guest.pages.size
+  }
+}
+
+pub spec fn Memory.has_contents_of(self, before: Memory) -> Bool {
+  every slot: Int {
+    every number: Int { @contents(slot, number) == before.contents(slot, number) }
+  }
+}
+
+// Whether a slot has the same guest as before, with the same bytes and no write forgotten.
+pub spec fn Memory.keeps_guest_memory(self, before: Memory, slot: Int) -> Bool {
+  0 <= slot < min(@guests.size, before.guests.size)
+    and @guests[slot].serial == before.guests[slot].serial
+    and @guests[slot].pages.size == before.guests[slot].pages.size
+    and @keeps_writes_marked(before, slot)
+    and every number: Int { @contents(slot, number) == before.contents(slot, number) }
+}
+
+pub spec fn Memory.keeps_other_guests(self, before: Memory, slot: Int) -> Bool {
+  every other, guest in before.guests {
+    other == slot
+      or (@keeps_guest_memory(before, other) and @guests[other].sharing == guest.sharing)
+  }
+}
+
+pub spec fn Memory.keeps_other_pages(self, before: Memory, slot: Int, number: Int) -> Bool {
+  @has_guests_of(before) and every s: Int {
+    every n: Int {
+      if before.has_page(s, n) and not (s == slot and n == number) {
+        identical(@guests[s].pages[n], before.guests[s].pages[n])
+          and @contents(s, n) == before.contents(s, n)
+      }
+    }
+  }
 }
