@@ -88,6 +88,22 @@ pub fn Host.new() -> Host { Host {} }
 
 // Adds a guest whose memory is all zeros. Each of its pages is allocated at once.
 pub fn Host.add_guest(edit self, page_count: Size, sharing: Sharing) -> GuestId fails Problem {
+  claim fails == (old @memory.page_count + page_count > max_pages)
+  claim if fails { identical(self, old self) }
+  claim if succeeds {
+    not (old self).has_guest(result)
+      and @has_guest(result)
+      and @size_of(result) == page_count * page_size
+      and @allows_sharing(result) == (sharing is :allowed)
+      and @memory.keeps_other_guests(old @memory, result.slot)
+  }
+
+  claim if succeeds {
+    every address in 0..@size_of(result) { @byte(result, address) == 0 }
+  }
+
+  claim every other: GuestId { not (old self).has_guest(other) or @keeps(old self, other) }
+
   if page_count > max_pages - @memory.page_count { fail :too_many_pages }
 
   serial = @next_serial
@@ -97,25 +113,42 @@ pub fn Host.add_guest(edit self, page_count: Size, sharing: Sharing) -> GuestId 
 
 // Removes a guest, and frees its memory.
 pub fn Host.remove_guest(edit self, id: GuestId) fails Problem {
+  claim succeeds == (old self).has_guest(id) and not @has_guest(id)
+  claim every other: GuestId { other == id or @keeps(old self, other) }
+
   @memory.remove_guest(@slot_of(id))
 }
 
 // Changes whether a guest's pages may be merged. Refusing separates all of them before it returns.
 pub fn Host.set_sharing(edit self, id: GuestId, sharing: Sharing) fails Problem {
+  claim succeeds == (old self).has_guest(id)
+  claim if succeeds { @allows_sharing(id) == (sharing is :allowed) }
+  claim @keeps_bytes(old self, id)
+  claim every other: GuestId { other == id or @keeps(old self, other) }
+
   @memory.set_sharing(@slot_of(id), sharing)
 }
 
 // Returns the number of bytes in a guest's memory.
 pub fn Host.memory_size(self, id: GuestId) -> Int fails Problem {
+  claim succeeds == @has_guest(id) and if succeeds { result == @size_of(id) }
+
   @memory.guests[@slot_of(id)].pages.size * page_size
 }
 
 // Fills `out` from the guest's memory, starting at `address`.
 pub fn Host.read(self, id: GuestId, address: Int, edit out: [u8]) fails Problem {
+  claim succeeds == @has_range(id, address, out.size)
+  claim if succeeds {
+    every at in 0..out.size { out[at] == @byte(id, address + at) }
+  }
+
   @check_range(id, address, out.size)
 
   var done = 0
   while done < out.size {
+    invariant 0 <= done <= out.size and every at in 0..done { out[at] == @byte(id, address + at) }
+
     (number, offset, size) = first_piece(address + done, out.size - done)
     out[done..done + size].copy_from(@memory.bytes(id.slot, number)[offset..offset + size])
     done += size
@@ -124,10 +157,21 @@ pub fn Host.read(self, id: GuestId, address: Int, edit out: [u8]) fails Problem 
 
 // Stores `bytes` in the guest's memory, starting at `address`. If it fails, nothing is written.
 pub fn Host.write(edit self, id: GuestId, address: Int, bytes: [u8]) fails Problem {
+  claim succeeds == (old self).has_range(id, address, bytes.size)
+  claim if fails {
+    identical(self, old self)
+  } else {
+    @is_after_write(old self, id, address, bytes)
+  }
+
+  claim every other: GuestId { other == id or @keeps(old self, other) }
+
   @check_range(id, address, bytes.size)
 
   var done = 0
   while done < bytes.size {
+    invariant 0 <= done <= bytes.size and @is_after_write(old self, id, address, bytes[..done])
+
     (number, offset, size) = first_piece(address + done, bytes.size - done)
     @memory.write(id.slot, number, offset, bytes[done..done + size])
     done += size
@@ -136,6 +180,9 @@ pub fn Host.write(edit self, id: GuestId, address: Int, bytes: [u8]) fails Probl
 
 // Whether the page that holds `address` shares its bytes with another.
 pub fn Host.is_merged(self, id: GuestId, address: Int) -> Bool fails Problem {
+  claim succeeds == @has_range(id, address, 1)
+  claim if succeeds and result { @allows_sharing(id) and not @is_written(id, address) }
+
   @check_range(id, address, 1)
   @memory.is_merged(id.slot, address / page_size)
 }
@@ -143,8 +190,37 @@ pub fn Host.is_merged(self, id: GuestId, address: Int) -> Bool fails Problem {
 // Visits pages from where the last step stopped, until the budget is spent or the pass ends. A step
 // never starts a second pass, so guests get to run between any two visits to a page.
 pub fn Host.scan(edit self, budget: Budget = default_budget) -> Step {
+  // No guest reads different bytes because of a merge.
+  claim every id: GuestId { @keeps_bytes(old self, id) }
+  claim @memory.has_guests_of(old @memory)
+
+  // A page that was written since its last visit still has its own bytes.
+  claim @has_merged_no_written_page(old self)
+
+  // One that the step didn't reach is still marked as written.
+  claim @keeps_writes_marked_outside(
+    old self,
+    if result.finished_pass { Cursor { slot: @memory.guests.size } } else { @cursor },
+  )
+
+  // A step keeps to its budget, and always gets somewhere.
+  claim result.work <= budget
+  claim result.finished_pass or (old @cursor).is_before(@cursor.slot, @cursor.page)
+  claim never allocates
+
   var step = Step {}
   while @cursor.slot < @memory.guests.size {
+    invariant step.work <= budget
+    invariant @memory.has_guests_of(old @memory) and @memory.has_contents_of(old @memory)
+    invariant @has_merged_no_written_page(old self)
+    invariant if step.work == 0 {
+      @cursor == old @cursor
+    } else {
+      (old @cursor).is_before(@cursor.slot, @cursor.page)
+    }
+
+    invariant @keeps_writes_marked_outside(old self, @cursor)
+
     if step.work == budget { return step }
 
     guest = @memory.guests[@cursor.slot]
@@ -176,6 +252,10 @@ pub fn Host.scan(edit self, budget: Budget = default_budget) -> Step {
 }
 
 pub fn Host.stats(self) -> Stats {
+  claim result.guest_pages == @memory.guests.sum(guest => guest.pages.size)
+  claim result.resident_pages == memory.own_pages(@memory.guests) + @memory.copies.count
+  claim result.saved_pages() == result.merges - result.merges_undone - result.merges_dropped
+
   Stats {
     guest_pages: @memory.page_count,
     resident_pages: @memory.resident_pages(),
@@ -198,4 +278,84 @@ fn Host.check_range(self, id: GuestId, address: Int, size: Size) fails Problem {
 fn first_piece(address: Size, size: Size) -> (Size, Size, Size) {
   offset = address % page_size
   (address / page_size, offset, min(size, page_size - offset))
+}
+
+// The claims are written in terms of these definitions, which are never compiled.
+
+pub spec fn Host.has_guest(self, id: GuestId) -> Bool {
+  id.slot < @memory.guests.size and @memory.guests[id.slot].serial == id.serial
+}
+
+pub spec fn Host.allows_sharing(self, id: GuestId) -> Bool {
+  @has_guest(id) and @memory.guests[id.slot].sharing is :allowed
+}
+
+pub spec fn Host.size_of(self, id: GuestId) -> Int {
+  if @has_guest(id) { @memory.guests[id.slot].pages.size * page_size } else { 0 }
+}
+
+pub spec fn Host.has_range(self, id: GuestId, address: Int, size: Int) -> Bool {
+  @has_guest(id) and 0 <= address and address + size <= @size_of(id)
+}
+
+// The byte that a guest would read, or none if it has no such address.
+pub spec fn Host.byte(self, id: GuestId, address: Int) -> u8? {
+  if not @has_range(id, address, 1) { return none }
+  try @memory.contents(id.slot, address / page_size).get(address % page_size)
+}
+
+// Whether the page at this address was written since its last visit.
+pub spec fn Host.is_written(self, id: GuestId, address: Int) -> Bool {
+  @has_range(id, address, 1) and @memory.is_written(id.slot, address / page_size)
+}
+
+pub spec fn Host.keeps_bytes(self, before: Host, id: GuestId) -> Bool {
+  every address: Int { @byte(id, address) == before.byte(id, address) }
+}
+
+// Whether a guest has the same bytes and permission as before, and no write has been forgotten.
+pub spec fn Host.keeps(self, before: Host, id: GuestId) -> Bool {
+  @keeps_bytes(before, id)
+    and @allows_sharing(id) == before.allows_sharing(id)
+    and every address: Int {
+      not before.is_written(id, address) or @is_written(id, address)
+    }
+}
+
+pub spec fn Host.is_after_write(self, before: Host, id: GuestId, start: Int, bytes: [u8]) -> Bool {
+  @memory.has_guests_of(before.memory)
+    and @memory.keeps_other_guests(before.memory, id.slot)
+    and @memory.keeps_writes_marked(before.memory, id.slot)
+    and every address: Int {
+      if start <= address < start + bytes.size {
+        @byte(id, address) == bytes[address - start] and @is_written(id, address)
+      } else {
+        @byte(id, address) == before.byte(id, address)
+      }
+    }
+}
+
+spec fn Cursor.is_before(self, slot: Int, number: Int) -> Bool {
+  @slot < slot or (@slot == slot and @page < number)
+}
+
+spec fn Host.has_merged_no_written_page(self, before: Host) -> Bool {
+  every slot: Int {
+    every number: Int {
+      if before.memory.is_written(slot, number) {
+        @memory.has_page(slot, number) and @memory.guests[slot].pages[number] is :own(_)
+      }
+    }
+  }
+}
+
+// Whether written pages are still marked, apart from those between the old cursor and `end`.
+spec fn Host.keeps_writes_marked_outside(self, before: Host, end: Cursor) -> Bool {
+  every slot: Int {
+    every number: Int {
+      was_reached =
+        before.cursor.is_before(slot, number + 1) and not end.is_before(slot, number + 1)
+      was_reached or not before.memory.is_written(slot, number) or @memory.is_written(slot, number)
+    }
+  }
 }
