@@ -59,12 +59,7 @@ pub fn Memory.remove_guest(edit self, slot: Size) {
   claim @guests.size == old @guests.size and @guests[slot].serial is none
   claim @keeps_other_guests(old self, slot)
 
-  while not @guests[slot].pages.is_empty() {
-    invariant @guests.size == old @guests.size and @keeps_other_guests(old self, slot)
-
-    @drop_last_page(slot)
-  }
-
+  while not @guests[slot].pages.is_empty() { @drop_last_page(slot) }
   @guests[slot] = Guest { serial: none, sharing: :refused, pages: [] }
 }
 

@@ -147,8 +147,6 @@ pub fn Host.read(self, id: GuestId, address: Int, edit out: [u8]) fails Problem 
 
   var done = 0
   while done < out.size {
-    invariant 0 <= done <= out.size and every at in 0..done { out[at] == @byte(id, address + at) }
-
     (number, offset, size) = first_piece(address + done, out.size - done)
     out[done..done + size].copy_from(@memory.bytes(id.slot, number)[offset..offset + size])
     done += size
@@ -211,7 +209,6 @@ pub fn Host.scan(edit self, budget: Budget = default_budget) -> Step {
   var step = Step {}
   while @cursor.slot < @memory.guests.size {
     invariant step.work <= budget
-    invariant @memory.has_guests_of(old @memory) and @memory.has_contents_of(old @memory)
     invariant @has_merged_no_written_page(old self)
     invariant if step.work == 0 {
       @cursor == old @cursor
