@@ -114,6 +114,7 @@ pub fn Memory.is_merged(self, slot: Size, number: Size) -> Bool {
 
 pub fn Memory.write(edit self, slot: Size, number: Size, offset: Size, bytes: [u8]) {
   spec before = (old self).contents(slot, number)
+  spec had_twin = (old @guests)[slot].pages[number].has_twin(old @copies)
 
   claim every at in 0..page_size {
     @contents(slot, number)[at]
@@ -123,7 +124,7 @@ pub fn Memory.write(edit self, slot: Size, number: Size, offset: Size, bytes: [u
   claim @is_written(slot, number)
   claim @keeps_other_pages(old self, slot, number)
   claim @merges == old @merges and @merges_dropped == old @merges_dropped
-  claim @merges_undone == old @merges_undone + Int((old self).is_merged(slot, number))
+  claim @merges_undone == old @merges_undone + Int(had_twin)
 
   if @is_merged(slot, number) { @merges_undone += 1 }
   @guests[slot].pages[number].write(edit @copies, offset, bytes)

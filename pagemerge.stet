@@ -123,7 +123,7 @@ pub fn Host.remove_guest(edit self, id: GuestId) fails Problem {
 pub fn Host.set_sharing(edit self, id: GuestId, sharing: Sharing) fails Problem {
   claim succeeds == (old self).has_guest(id)
   claim if succeeds { @allows_sharing(id) == (sharing is :allowed) }
-  claim @keeps_bytes(old self, id)
+  claim @keeps_bytes(old self, id) and @memory.keeps_writes_marked(old @memory, id.slot)
   claim every other: GuestId { other == id or @keeps(old self, other) }
 
   @memory.set_sharing(@slot_of(id), sharing)

@@ -48,3 +48,9 @@ test "a guest with more pages than can be numbered is refused" {
   _ = host.add_guest(1, :allowed)
   expect host.add_guest(max_pages, :allowed) fails :too_many_pages
 }
+
+test "each problem says what went wrong" {
+  expect "{pagemerge.Problem.no_such_guest}" == "there is no such guest"
+  expect "{pagemerge.Problem.out_of_range}" == "that is outside the guest's memory"
+  expect "{pagemerge.Problem.too_many_pages}" == "a host can't have more than 4294967295 pages"
+}
