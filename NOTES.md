@@ -17,3 +17,21 @@
 5. A scan step never does more work than its budget.
 6. Twins that have stopped changing do get merged.
 7. The memory that's reported as saved really is saved, and every merge that's undone is counted.
+
+## Other rules
+- A step also ends when its pass does, so guests can run between any two visits to a page.
+- A new page counts as changed on its first visit, and so does one that was just separated.
+- A guest's pages can merge with each other, if it allows sharing.
+- Once a page stops changing, it's ready to merge within 18 whole passes, or within 2 if it hadn't
+  kept changing.
+- If different pages share a checksum, a search can cost more than a small budget. The page is then
+  passed over and counted in `gave_up`, so that it can't hold up the rest. A budget of 2945 or more,
+  such as the default, pays for any search.
+- A write counts as undoing a merge only if the page still had a twin. Merges that end because a
+  guest is removed or refuses sharing are counted apart, as `merges_dropped`.
+- A write of no bytes changes and separates nothing.
+- The memory saved counts pages only. The bookkeeping isn't subtracted, and the room kept for the
+  tree doesn't shrink when a guest is removed.
+- A guest's pages are all allocated when it's added. A host has at most 2^32 - 1 pages (16 TiB), and
+  running out of real memory ends the program.
+- A guest's id is only meant for the Host that gave it out.

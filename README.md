@@ -1,3 +1,83 @@
 # pagemerge
 A Stet package that finds identical pages among running guests, merges the ones that have stopped
 changing, and separates them again on a write.
+
+A `Host` holds the guests' simulated memory, in pages of 4 KiB. You call `scan` between their reads
+and writes, and each call does a bounded amount of work. Add the package to a program with
+`stet add DIR you/pagemerge`, where DIR is this folder.
+
+```stet
+import you/pagemerge { Host }
+
+fn main() {
+  var host = Host.new()
+  ann = host.add_guest(100, :allowed)  // 100 pages of zeros, which may be shared
+  bo = host.add_guest(100, :allowed)
+  for guest in [ann, bo] { host.write(guest, 0, "the same kernel") }
+
+  // A page merges on its second visit at the earliest, so this takes two passes.
+  for _ in 0..2 {
+    while not host.scan().finished_pass {}
+  }
+
+  Console.print("{host.stats().saved_bytes()} bytes saved")  // 811008 bytes saved
+
+  host.write(bo, 0, "a patched kernel")
+  var seen = [u8(0); 15]
+  host.read(ann, 0, edit seen)
+  Console.print(seen.utf8_lossy())  // the same kernel
+  Console.print("{host.stats().merges_undone} merge undone")  // 1 merge undone
+}
+```
+
+| Call | What it does |
+|-|-|
+| `add_guest(page_count, sharing)` | Adds a guest whose memory is zeros. `sharing` is `:allowed` or `:refused`. |
+| `remove_guest(guest)` | Removes it and frees its memory. |
+| `set_sharing(guest, sharing)` | Changes its permission. Refusing separates its pages at once. |
+| `read(guest, address, edit out)`, `write(guest, address, bytes)` | Read and write any range of its bytes. |
+| `memory_size(guest)`, `is_merged(guest, address)` | Give its size in bytes, and say whether a page is shared. |
+| `scan(budget)` | Takes one step, and returns the work done, the pages merged and whether a pass ended. |
+| `stats()` | Gives `saved_bytes()`, `saved_pages()`, `merges_undone` and other totals. |
+
+A call that fails changes nothing, and fails with `:no_such_guest`, `:out_of_range` or
+`:too_many_pages`.
+
+demo/ runs twenty guests beside a scanner: `stet build demo/main.stet -o tmp/demo && tmp/demo`.
+To run the scanner as a task of its own, share the Host through a port, as tests/background.tests
+does.
+
+## How it works
+A visit to a page that was written only takes its checksum. If that keeps changing, the page is
+passed over unread for up to 8 passes. A page that wasn't written since its last visit is looked up
+in a balanced tree of read-only copies, ordered by checksum and then by bytes. It joins its twin and
+frees its own memory, or else becomes a copy that later twins can join. A write takes the page out
+again, and copies it only if others still use it.
+
+The budget is in units of work. Looking at a page costs 1, and a checksum, a walk down the tree and
+a comparison of two pages cost 64 each. The default is 4096, and the least is 129.
+
+With twenty guests of 512 MiB on one server core, a checksum took about 0.7 µs, a search and merge
+1.8 µs, a look at a settled page 7 ns, and a step with the default budget 30 to 65 µs. To measure
+your own machine, run `stet build bench/main.stet -o tmp/bench && tmp/bench 64`, where 64 is the MiB
+in each guest.
+
+## What's proved
+These hold for every call that returns.
+- A guest reads exactly what it last wrote. No scan, and nothing that another guest does, changes
+  that. So pages merge only if all of their bytes are equal, whatever their checksums are.
+- A guest that refuses sharing holds all of its own bytes, and no other page points at them.
+- A written page stays marked as written until a scan step reaches it, and that step doesn't merge it.
+- The work that a step reports is within its budget. Every step moves the scanner on, and none
+  allocates.
+- The pages reported as saved are the guests' pages less the pages really held. They equal the
+  merges made, less those undone or dropped.
+
+## What's only tested
+- Twins that have stopped changing do get merged, and pages that keep changing are seldom read.
+- The tree stays ordered and balanced. So it's only tested that a step ends, that the work it reports
+  reflects what it did, and that no call panics.
+- Whether an ended merge counts as undone or as dropped, and that a removed guest's id stays dead.
+
+The tests compare a Host with plain memory, use pages whose checksums really collide, and run guests
+and a scanner as separate tasks.
