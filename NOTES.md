@@ -5,7 +5,7 @@
   merged page, and keeps the page from merging on its next visit. Such a page is being written to,
   so a merge would soon be undone.
 - **Which order is "ordered by content"?** We order pages by their checksum, and then by their
-  bytes. That depends on the content alone, and a search reads only the pages whose checksum matches.
+  bytes. That depends on the content alone, and a search reads only pages with the same checksum.
 - **What if an owner stops allowing sharing?** We separate all of that guest's pages at once.
   Permission is given for a whole guest, and not for a range of its pages.
 
