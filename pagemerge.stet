@@ -83,6 +83,15 @@ pub unique type Host {
   next_serial: Size = 0,
   cursor: Cursor = Cursor {},
 }
+  // No serial is given out twice, so a removed guest's id stays dead.
+  claim every guest in @memory.guests {
+    if guest.serial is some(serial) { serial < @next_serial }
+  }
+  claim every pub method {
+    every gone: GuestId {
+      if (old self).is_dead(gone) { @is_dead(gone) }
+    }
+  }
 
 pub fn Host.new() -> Host { Host {} }
 
@@ -114,6 +123,7 @@ pub fn Host.add_guest(edit self, page_count: Size, sharing: Sharing) -> GuestId 
 // Removes a guest, and frees its memory.
 pub fn Host.remove_guest(edit self, id: GuestId) fails Problem {
   claim succeeds == (old self).has_guest(id) and not @has_guest(id)
+  claim if fails { identical(self, old self) } else { @is_dead(id) }
   claim every other: GuestId { other == id or @keeps(old self, other) }
 
   @memory.remove_guest(@slot_of(id))
@@ -122,6 +132,7 @@ pub fn Host.remove_guest(edit self, id: GuestId) fails Problem {
 // Changes whether a guest's pages may be merged. Refusing separates all of them before it returns.
 pub fn Host.set_sharing(edit self, id: GuestId, sharing: Sharing) fails Problem {
   claim succeeds == (old self).has_guest(id)
+  claim if fails { identical(self, old self) }
   claim if succeeds { @allows_sharing(id) == (sharing is :allowed) }
   claim @keeps_bytes(old self, id) and @memory.keeps_writes_marked(old @memory, id.slot)
   claim every other: GuestId { other == id or @keeps(old self, other) }
@@ -139,6 +150,7 @@ pub fn Host.memory_size(self, id: GuestId) -> Int fails Problem {
 // Fills `out` from the guest's memory, starting at `address`.
 pub fn Host.read(self, id: GuestId, address: Int, edit out: [u8]) fails Problem {
   claim succeeds == @has_range(id, address, out.size)
+  claim if fails { out == old out }
   claim if succeeds {
     every at in 0..out.size { out[at] == @byte(id, address + at) }
   }
@@ -283,6 +295,11 @@ pub spec fn Host.has_guest(self, id: GuestId) -> Bool {
   id.slot < @memory.guests.size and @memory.guests[id.slot].serial == id.serial
 }
 
+// Whether an id names no guest, and can't be given to a new one.
+pub spec fn Host.is_dead(self, id: GuestId) -> Bool {
+  id.serial < @next_serial and not @has_guest(id)
+}
+
 pub spec fn Host.allows_sharing(self, id: GuestId) -> Bool {
   @has_guest(id) and @memory.guests[id.slot].sharing is :allowed
 }
@@ -310,9 +327,10 @@ pub spec fn Host.keeps_bytes(self, before: Host, id: GuestId) -> Bool {
   every address: Int { @byte(id, address) == before.byte(id, address) }
 }
 
-// Whether a guest has the same bytes and permission as before, and no write has been forgotten.
+// Whether a guest is still there, with the same bytes and permission and no write forgotten.
 pub spec fn Host.keeps(self, before: Host, id: GuestId) -> Bool {
-  @keeps_bytes(before, id)
+  @has_guest(id) == before.has_guest(id)
+    and @keeps_bytes(before, id)
     and @allows_sharing(id) == before.allows_sharing(id)
     and every address: Int {
       not before.is_written(id, address) or @is_written(id, address)

@@ -31,6 +31,13 @@ test "a range that leaves the guest's memory is refused, and nothing is written"
   expect bytes_at(host, guest, 0, page_size).all(byte => byte == 0)
 }
 
+test "a read that's refused leaves its buffer alone" {
+  var host = Host.new(), out = [u8(7); 2]
+  guest = host.add_guest(1, :allowed)
+  expect host.read(guest, each(-1, page_size - 1), edit out) fails :out_of_range
+  expect out == [7, 7]
+}
+
 test "a removed guest's id doesn't reach the guest that takes its place" {
   var host = Host.new()
   gone = host.add_guest(1, :allowed)
