@@ -43,6 +43,7 @@ pub fn Memory.add_guest(edit self, serial: Size, page_count: Size, sharing: Shar
   claim every number in 0..page_count { @contents(result, number) == [u8(0); page_size] }
   claim result == old @guests.size or (old @guests)[result].serial is none
   claim @keeps_other_guests(old self, result)
+  claim @has_counted(old self, merged: 0, undone: 0, dropped: 0)
 
   slot =
     @guests.find_where(guest => guest.pages.is_empty() and guest.serial is none) else @guests.size
@@ -58,6 +59,7 @@ pub fn Memory.add_guest(edit self, serial: Size, page_count: Size, sharing: Shar
 pub fn Memory.remove_guest(edit self, slot: Size) {
   claim @guests.size == old @guests.size and @guests[slot].serial is none
   claim @keeps_other_guests(old self, slot)
+  claim @counts_losses_as_dropped(old self)
 
   while not @guests[slot].pages.is_empty() { @drop_last_page(slot) }
   @guests[slot] = Guest { serial: none, sharing: :refused, pages: [] }
@@ -66,6 +68,7 @@ pub fn Memory.remove_guest(edit self, slot: Size) {
 fn Memory.drop_last_page(edit self, slot: Size) {
   claim @guests.size == old @guests.size and @keeps_other_guests(old self, slot)
   claim @guests[slot].pages.size == (old @guests)[slot].pages.size - 1
+  claim @counts_losses_as_dropped(old self)
 
   last = @guests[slot].pages.pop() else panic("the guest has a page")
   if last.is_merged(@copies) { @merges_dropped += 1 }
@@ -76,10 +79,13 @@ fn Memory.drop_last_page(edit self, slot: Size) {
 pub fn Memory.set_sharing(edit self, slot: Size, sharing: Sharing) {
   claim @guests.size == old @guests.size and @keeps_other_guests(old self, slot)
   claim @guests[slot].sharing == sharing and @keeps_guest_memory(old self, slot)
+  claim @counts_losses_as_dropped(old self)
+  claim if sharing is :allowed { @saved_pages() == (old self).saved_pages() }
 
   if sharing is :refused {
     for number in 0..@guests[slot].pages.size {
       invariant @has_guests_of(old self) and @has_contents_of(old self)
+      invariant @counts_losses_as_dropped(old self)
       invariant every s: Int { @keeps_writes_marked(old self, s) }
       invariant every done in 0..number { @guests[slot].pages[done] is :own(_) }
 
@@ -95,6 +101,7 @@ fn Memory.separate(edit self, slot: Size, number: Size) {
   claim if (old self).is_written(slot, number) { @is_written(slot, number) }
   claim @contents(slot, number) == (old self).contents(slot, number)
   claim @keeps_other_pages(old self, slot, number)
+  claim @counts_losses_as_dropped(old self)
 
   if @is_merged(slot, number) { @merges_dropped += 1 }
   @guests[slot].pages[number].separate(edit @copies)
@@ -136,6 +143,7 @@ pub fn Memory.visit(edit self, slot: Size, number: Size, budget: Int) -> Visit {
   claim if (old self).is_written(slot, number) { @guests[slot].pages[number] is :own(_) }
   claim @keeps_other_pages(old self, slot, number)
   claim page.look_cost <= result.work <= budget
+  claim @has_merged(old self, Int(result.outcome is :merged))
 
   visit = @guests[slot].pages[number].visit(edit @copies, budget)
   if visit.outcome is :merged { @merges += 1 }
@@ -158,12 +166,48 @@ pub spec fn own_pages(guests: [Guest]) -> Int {
   guests.sum(guest => guest.pages.count(held => held is :own(_)))
 }
 
+// The guests' pages, less the pages of memory that really hold them.
+pub spec fn Memory.saved_pages(self) -> Int { @page_count - own_pages(@guests) - @copies.count }
+
+pub spec fn Memory.has_counted(
+  self,
+  before: Memory,
+  merged: Int,
+  undone: Int,
+  dropped: Int,
+) -> Bool {
+  @merges == before.merges + merged
+    and @merges_undone == before.merges_undone + undone
+    and @merges_dropped == before.merges_dropped + dropped
+}
+
+// Whether just `count` more pages are saved, and each was counted as a merge.
+pub spec fn Memory.has_merged(self, before: Memory, count: Int) -> Bool {
+  @saved_pages() == before.saved_pages() + count
+    and @has_counted(before, merged: count, undone: 0, dropped: 0)
+}
+
+// Whether each page that's no longer saved was counted as undone, and nothing else was counted.
+pub spec fn Memory.counts_losses_as_undone(self, before: Memory) -> Bool {
+  lost = before.saved_pages() - @saved_pages()
+  lost >= 0 and @has_counted(before, merged: 0, undone: lost, dropped: 0)
+}
+
+pub spec fn Memory.counts_losses_as_dropped(self, before: Memory) -> Bool {
+  lost = before.saved_pages() - @saved_pages()
+  lost >= 0 and @has_counted(before, merged: 0, undone: 0, dropped: lost)
+}
+
 pub spec fn Memory.has_page(self, slot: Int, number: Int) -> Bool {
   0 <= slot < @guests.size and 0 <= number < @guests[slot].pages.size
 }
 
 pub spec fn Memory.contents(self, slot: Int, number: Int) -> [u8] {
   if @has_page(slot, number) { @guests[slot].pages[number].contents(@copies) } else { [] }
+}
+
+pub spec fn Memory.has_twin(self, slot: Int, number: Int) -> Bool {
+  @has_page(slot, number) and @guests[slot].pages[number].has_twin(@copies)
 }
 
 pub spec fn Memory.is_written(self, slot: Int, number: Int) -> Bool {

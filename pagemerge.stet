@@ -112,6 +112,7 @@ pub fn Host.add_guest(edit self, page_count: Size, sharing: Sharing) -> GuestId 
   }
 
   claim every other: GuestId { not (old self).has_guest(other) or @keeps(old self, other) }
+  claim @memory.has_counted(old @memory, merged: 0, undone: 0, dropped: 0)
 
   if page_count > max_pages - @memory.page_count { fail :too_many_pages }
 
@@ -125,6 +126,7 @@ pub fn Host.remove_guest(edit self, id: GuestId) fails Problem {
   claim succeeds == (old self).has_guest(id) and not @has_guest(id)
   claim if fails { identical(self, old self) } else { @is_dead(id) }
   claim every other: GuestId { other == id or @keeps(old self, other) }
+  claim @memory.counts_losses_as_dropped(old @memory)
 
   @memory.remove_guest(@slot_of(id))
 }
@@ -136,6 +138,8 @@ pub fn Host.set_sharing(edit self, id: GuestId, sharing: Sharing) fails Problem 
   claim if succeeds { @allows_sharing(id) == (sharing is :allowed) }
   claim @keeps_bytes(old self, id) and @memory.keeps_writes_marked(old @memory, id.slot)
   claim every other: GuestId { other == id or @keeps(old self, other) }
+  claim @memory.counts_losses_as_dropped(old @memory)
+  claim if sharing is :allowed { @memory.saved_pages() == (old @memory).saved_pages() }
 
   @memory.set_sharing(@slot_of(id), sharing)
 }
@@ -175,12 +179,28 @@ pub fn Host.write(edit self, id: GuestId, address: Int, bytes: [u8]) fails Probl
   }
 
   claim every other: GuestId { other == id or @keeps(old self, other) }
+  claim @memory.counts_losses_as_undone(old @memory)
+
+  // A write inside one page undoes a merge just if that page had a twin.
+  claim if succeeds and 0 < bytes.size <= page_size - address % page_size {
+    @memory.merges_undone == old @memory.merges_undone + Int((old self).has_twin(id, address))
+  }
+
+  claim if bytes.is_empty() { identical(self, old self) }
 
   @check_range(id, address, bytes.size)
 
   var done = 0
   while done < bytes.size {
     invariant 0 <= done <= bytes.size and @is_after_write(old self, id, address, bytes[..done])
+    invariant @memory.counts_losses_as_undone(old @memory)
+    invariant if done == 0 {
+      identical(self, old self)
+    } else if bytes.size <= page_size - address % page_size {
+      done == bytes.size
+        and @memory.merges_undone
+          == old @memory.merges_undone + Int((old self).has_twin(id, address))
+    }
 
     (number, offset, size) = first_piece(address + done, bytes.size - done)
     @memory.write(id.slot, number, offset, bytes[done..done + size])
@@ -213,6 +233,9 @@ pub fn Host.scan(edit self, budget: Budget = default_budget) -> Step {
     if result.finished_pass { Cursor { slot: @memory.guests.size } } else { @cursor },
   )
 
+  // Each merge that it reports frees a page, and is added to the total.
+  claim @memory.has_merged(old @memory, result.merged)
+
   // A step keeps to its budget, and always gets somewhere.
   claim result.work <= budget
   claim result.finished_pass or (old @cursor).is_before(@cursor.slot, @cursor.page)
@@ -221,6 +244,7 @@ pub fn Host.scan(edit self, budget: Budget = default_budget) -> Step {
   var step = Step {}
   while @cursor.slot < @memory.guests.size {
     invariant step.work <= budget
+    invariant @memory.has_merged(old @memory, step.merged)
     invariant @has_merged_no_written_page(old self)
     invariant if step.work == 0 {
       @cursor == old @cursor
@@ -264,6 +288,9 @@ pub fn Host.stats(self) -> Stats {
   claim result.guest_pages == @memory.guests.sum(guest => guest.pages.size)
   claim result.resident_pages == memory.own_pages(@memory.guests) + @memory.copies.count
   claim result.saved_pages() == result.merges - result.merges_undone - result.merges_dropped
+  claim result.saved_pages() == @memory.saved_pages() and result.merges == @memory.merges
+  claim result.merges_undone == @memory.merges_undone
+  claim result.merges_dropped == @memory.merges_dropped
 
   Stats {
     guest_pages: @memory.page_count,
@@ -321,6 +348,10 @@ pub spec fn Host.byte(self, id: GuestId, address: Int) -> u8? {
 // Whether the page at this address was written since its last visit.
 pub spec fn Host.is_written(self, id: GuestId, address: Int) -> Bool {
   @has_range(id, address, 1) and @memory.is_written(id.slot, address / page_size)
+}
+
+pub spec fn Host.has_twin(self, id: GuestId, address: Int) -> Bool {
+  @has_range(id, address, 1) and @memory.has_twin(id.slot, address / page_size)
 }
 
 pub spec fn Host.keeps_bytes(self, before: Host, id: GuestId) -> Bool {
