@@ -2,6 +2,8 @@
 //
 // Each method here changes one page or one slot, and leaves all of those consistent.
 
+part proofs/memory
+
 import ./copies { Copies, CopyId, page_size }
 import ./page { Page, Visit }
 
@@ -25,6 +27,8 @@ pub type Memory {
   claim every guest in @guests {
     guest.sharing is :allowed or every held in guest.pages { held is :own(_) }
   }
+  // Every page belongs to a guest that's still there.
+  claim every guest in @guests { guest.serial is not none or guest.pages.is_empty() }
   // The counts add up to the memory that's really held.
   claim @page_count == @guests.sum(guest => guest.pages.size)
   claim @page_count - (@merges - @merges_undone - @merges_dropped)
@@ -208,6 +212,14 @@ pub spec fn Memory.contents(self, slot: Int, number: Int) -> [u8] {
 
 pub spec fn Memory.has_twin(self, slot: Int, number: Int) -> Bool {
   @has_page(slot, number) and @guests[slot].pages[number].has_twin(@copies)
+}
+
+pub spec fn Memory.shares_copy(self, slot: Int, number: Int, s: Int, n: Int) -> Bool {
+  @has_page(slot, number)
+    and @has_page(s, n)
+    and not (s == slot and n == number)
+    and @guests[slot].pages[number] is :settled(id)
+    and @guests[s].pages[n].points_at(id)
 }
 
 pub spec fn Memory.is_written(self, slot: Int, number: Int) -> Bool {

@@ -5,6 +5,8 @@
 
 pub module
 
+part proofs/pagemerge
+
 import ./copies
 import ./memory { Memory }
 import ./page
@@ -211,9 +213,17 @@ pub fn Host.write(edit self, id: GuestId, address: Int, bytes: [u8]) fails Probl
 // Whether the page that holds `address` shares its bytes with another.
 pub fn Host.is_merged(self, id: GuestId, address: Int) -> Bool fails Problem {
   claim succeeds == @has_range(id, address, 1)
+  claim if succeeds { result == @has_twin(id, address) }
+  claim if succeeds {
+    result == any other: GuestId {
+      any at: Int { @shares_copy(id, address, other, at) }
+    }
+  }
+
   claim if succeeds and result { @allows_sharing(id) and not @is_written(id, address) }
 
   @check_range(id, address, 1)
+  proof twin_has_an_address(self, id, address)
   @memory.is_merged(id.slot, address / page_size)
 }
 
@@ -352,6 +362,13 @@ pub spec fn Host.is_written(self, id: GuestId, address: Int) -> Bool {
 
 pub spec fn Host.has_twin(self, id: GuestId, address: Int) -> Bool {
   @has_range(id, address, 1) and @memory.has_twin(id.slot, address / page_size)
+}
+
+// Whether two addresses are in different pages, which point at one copy.
+pub spec fn Host.shares_copy(self, id: GuestId, address: Int, other: GuestId, at: Int) -> Bool {
+  @has_range(id, address, 1)
+    and @has_range(other, at, 1)
+    and @memory.shares_copy(id.slot, address / page_size, other.slot, at / page_size)
 }
 
 pub spec fn Host.keeps_bytes(self, before: Host, id: GuestId) -> Bool {

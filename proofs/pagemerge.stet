@@ -1,0 +1,18 @@
+part of pagemerge
+
+proof fn twin_has_an_address(host: Host, id: GuestId, address: Int) {
+  require host.has_range(id, address, 1)
+  claim host.has_twin(id, address) == any other: GuestId {
+    any at: Int { host.shares_copy(id, address, other, at) }
+  }
+
+  memory.twin_is_another_page(host.memory, id.slot, address / page_size)
+  prove every slot, guest in host.memory.guests {
+    every number in 0..guest.pages.size {
+      if host.memory.shares_copy(id.slot, address / page_size, slot, number) {
+        guest.serial is some(serial)
+          and host.shares_copy(id, address, GuestId { slot, serial }, number * page_size)
+      }
+    }
+  }
+}
