@@ -30,6 +30,9 @@ pub type Copies {
   claim every j in @count..@ids.size {
     every i in @count..j { @ids[i] != @ids[j] }
   }
+  // The tree holds just the copies that exist.
+  claim @tree.is_valid() and @tree.room() == @slots.size and @tree.size() == @count
+  claim every id: CopyId { @tree.has(id) == (id < @slots.size and @slots[id].users > 0) }
 
 pub type Outcome = twin(CopyId) | no_twin(Spot) | unfinished
 
@@ -73,10 +76,13 @@ pub fn Copies.checksum(self, id: CopyId) -> u64 { @tree.checksum(id) }
 pub fn Copies.search(self, bytes: [u8], checksum: u64, max_comparisons: Int) -> Search {
   require bytes.size == page_size, max_comparisons >= 0
   claim if result.outcome is :twin(id) { @contents(id) == bytes and @user_count(id) > 0 }
+  claim if result.outcome is :no_twin(spot) { @is_empty_spot(spot) }
   claim result.comparisons <= max_comparisons
 
   var spot = @tree.seek(Spot.top(), checksum), comparisons = 0
   while @tree.node_at(spot) is some(id) {
+    invariant @tree.has_spot(spot)
+
     if comparisons >= max_comparisons { return Search { outcome: :unfinished, comparisons } }
     comparisons += 1
     side = side_of(bytes, @bytes(id)) else return Search { outcome: :twin(id), comparisons }
@@ -100,6 +106,7 @@ pub fn Copies.next_id(self) -> CopyId { @ids[@count] }
 
 // Makes `bytes` a copy with one user, at the spot where a search has just failed to find them.
 pub fn Copies.add(edit self, spot: Spot, take bytes: PageBytes, checksum: u64) {
+  proved require @is_empty_spot(spot)
   spec added = (old self).next_id()
 
   claim (old self).user_count(added) == 0 and @user_count(added) == 1
@@ -152,6 +159,8 @@ pub spec fn Copies.user_count(self, id: CopyId) -> Int {
 pub spec fn Copies.contents(self, id: CopyId) -> [u8] {
   if id < @slots.size and @slots[id].bytes is some(bytes) { bytes.value } else { [] }
 }
+
+pub spec fn Copies.is_empty_spot(self, spot: Spot) -> Bool { @tree.is_empty_spot(spot) }
 
 pub spec fn Copies.is_as_in(self, before: Copies, id: CopyId) -> Bool {
   @user_count(id) == before.user_count(id) and @contents(id) == before.contents(id)
