@@ -3,7 +3,7 @@
 // The tree never sees a page. A search stops at each node with an equal checksum, and the caller
 // compares the bytes and picks a side to go on from.
 
-part proofs/tree
+part proofs/tree, proofs/balance
 
 // The caller numbers the nodes, from 0 up to the size that it gave `grow_to`.
 pub type NodeId = u32
@@ -92,6 +92,7 @@ pub fn Tree.insert(edit self, spot: Spot, id: NodeId, checksum: u64) {
 fn Tree.add_leaf(edit self, spot: Spot, id: NodeId, checksum: u64) {
   proved require @is_valid() and @can_insert(spot, id)
   claim @is_linked() and @has_inserted(old self, spot, id, checksum)
+  claim @is_balanced_except(spot.parent)
 
   proof gap_has_one_spot(self, spot)
   @layout = proof_only(@layout.with_leaf(id, @low(spot)))
@@ -132,6 +133,12 @@ fn Tree.substitute(edit self, id: NodeId, next: NodeId) {
   proved require @is_linked() and @has(id) and next < @room() and not @has(next)
   claim @is_linked() and @room() == (old self).room() and @size() == (old self).size()
   claim not @has(id) and @has(next) and @rank(next) == (old self).rank(id)
+  claim every stale: NodeId {
+    if (old self).is_balanced_except(stale) {
+      @is_balanced_except(if stale == id { next } else { stale })
+    }
+  }
+
   claim every other: NodeId {
     @checksum_of(other) == (old self).checksum_of(other)
       and (other == id or other == next or @span(other) == (old self).span(other))
@@ -154,7 +161,7 @@ fn Tree.substitute(edit self, id: NodeId, next: NodeId) {
 // Replaces a node that has at most one child by that child, and returns the node's parent.
 fn Tree.splice_out(edit self, id: NodeId) -> NodeId {
   proved require @is_valid() and @has(id) and (@left(id) == no_node or @right(id) == no_node)
-  claim @is_linked() and @has_removed(old self, id) and @has_or_none(result)
+  claim @is_linked() and @has_removed(old self, id) and @is_balanced_except(result)
 
   proof all_are_nested(self, id)
   @layout = proof_only(@layout.without(id))
@@ -197,12 +204,12 @@ fn Tree.attach(edit self, spot: Spot, id: NodeId) {
 
 // Restores the balance above a change. It stops at the first subtree whose height stays the same.
 fn Tree.rebalance_from(edit self, start: NodeId) {
-  proved require @is_linked() and @has_or_none(start)
+  proved require @is_linked() and @is_balanced_except(start)
   claim @is_valid() and @has_order_of(old self) and @room() == (old self).room()
 
   var id = start
   while id != no_node {
-    invariant @is_linked() and @has_or_none(id)
+    invariant @is_linked() and @is_balanced_except(id)
     invariant @has_order_of(old self) and @room() == (old self).room()
     decreases if id == no_node { 0 } else { @size() + 1 - @span(id).size() }
 
@@ -215,10 +222,14 @@ fn Tree.rebalance_from(edit self, start: NodeId) {
 
 // Balances a subtree whose sides differ in height by at most two, and returns its new top.
 fn Tree.balance(edit self, id: NodeId) -> NodeId {
-  proved require @is_linked() and @has(id)
+  proved require @is_linked() and @has(id) and @is_balanced_except(id)
   claim @is_linked() and @has_order_of(old self) and @room() == (old self).room()
   claim @has(result) and @span(result).size() == (old self).span(id).size()
+  claim @is_balanced_except(
+    if @levels(result) == (old self).levels(id) { no_node } else { @parent(result) }
+  )
 
+  proof neighbors_are_linked(self, id)
   lean = Int(@height(@child(id, :right))) - Int(@height(@child(id, :left)))
   if -1 <= lean <= 1 {
     @update_height(id)
@@ -227,11 +238,24 @@ fn Tree.balance(edit self, id: NodeId) -> NodeId {
 
   tall: Side = if lean > 0 { :right } else { :left }
   child = @child(id, tall)
+  proof neighbors_are_linked(self, child)
   if @height(@child(child, tall.other())) > @height(@child(child, tall)) {
     _ = @rotate(child, tall.other())
   }
 
-  @rotate(id, tall)
+  spec middle = self
+  top = @rotate(id, tall)
+  proof {
+    if (old self).leans_inward(child, tall) {
+      two_rotations_balance(old self, middle, self, id, tall)
+    } else {
+      one_rotation_balances(old self, self, id, tall)
+    }
+
+    only_parent_is_stale(old self, self, id, top)
+  }
+
+  top
 }
 
 // Lifts the node's child on `side` into the node's place, and returns that child.
@@ -239,6 +263,7 @@ fn Tree.rotate(edit self, id: NodeId, side: Side) -> NodeId {
   proved require @is_linked() and @has(id) and @child_of(id, side) != no_node
   claim @is_linked() and @has_order_of(old self) and @room() == (old self).room()
   claim result == (old self).child_of(id, side) and @has_rotated(old self, id, side)
+  claim @has_recounted(old self, id, result)
 
   lifted = @child(id, side)
   proof neighbors_are_linked(self, id)
@@ -254,14 +279,15 @@ fn Tree.rotate(edit self, id: NodeId, side: Side) -> NodeId {
 }
 
 fn Tree.update_height(edit self, id: NodeId) {
-  claim @has_links_of(old self)
+  claim @has_links_of(old self) and @node(id).height == (old self).levels_needed(id)
+  claim every other: NodeId { other == id or @levels(other) == (old self).levels(other) }
 
   @nodes[id].height = max(@height(@child(id, :left)), @height(@child(id, :right))) + 1
 }
 
 // The claims are written in terms of these definitions, which are never compiled.
 
-pub spec fn Tree.is_valid(self) -> Bool { @is_linked() }
+pub spec fn Tree.is_valid(self) -> Bool { @is_linked() and @is_balanced_except(no_node) }
 
 pub spec fn Tree.room(self) -> Int { @nodes.size }
 

@@ -1,0 +1,138 @@
+// Why the tree stays balanced, and so can't be tall.
+
+part of tree
+
+spec fn Tree.levels(self, id: NodeId) -> Int {
+  if id == no_node { 0 } else { @node(id).height }
+}
+
+spec fn Tree.levels_needed(self, id: NodeId) -> Int {
+  max(@levels(@left(id)), @levels(@right(id))) + 1
+}
+
+spec fn Tree.lean(self, id: NodeId) -> Int { @levels(@right(id)) - @levels(@left(id)) }
+
+spec fn Tree.is_balanced_at(self, id: NodeId) -> Bool {
+  -1 <= @lean(id) <= 1 and @levels(id) == @levels_needed(id)
+}
+
+// What's left of a node's balance once one of its sides has grown or shrunk by a level.
+spec fn Tree.is_nearly_balanced_at(self, id: NodeId) -> Bool {
+  growth = @levels_needed(id) - @levels(id)
+  if -1 <= @lean(id) <= 1 { -1 <= growth <= 1 } else { -2 <= @lean(id) <= 2 and 0 <= growth <= 1 }
+}
+
+// The nodes above a stale one are balanced too, going by the height that it still records.
+spec fn Tree.is_balanced_except(self, stale: NodeId) -> Bool {
+  (stale == no_node or (@has(stale) and @is_nearly_balanced_at(stale))) and every id: NodeId {
+    if @has(id) and id != stale { @is_balanced_at(id) }
+  }
+}
+
+spec fn Tree.leans_inward(self, child: NodeId, tall: Side) -> Bool {
+  @levels(@child_of(child, tall.other())) > @levels(@child_of(child, tall))
+}
+
+// Whether these two nodes' heights were worked out again, and no others changed.
+spec fn Tree.has_recounted(self, before: Tree, a: NodeId, b: NodeId) -> Bool {
+  @levels(a) == @levels_needed(a)
+    and @levels(b) == @levels_needed(b)
+    and every id: NodeId { id == a or id == b or @levels(id) == before.levels(id) }
+}
+
+spec fn Tree.is_too_tall(self, id: NodeId, tall: Side) -> Bool {
+  @is_linked()
+    and @has(id)
+    and @is_balanced_except(id)
+    and @lean(id) == if tall is :right { 2 } else { -2 }
+}
+
+// Whether the subtree at `id` has become a balanced one at `top`, of about the same height.
+spec fn Tree.has_rebalanced(self, before: Tree, id: NodeId, top: NodeId) -> Bool {
+  above = before.parent(id)
+  @has(top)
+    and @parent(top) == above
+    and @span(top).size() == before.span(id).size()
+    and -1 <= @levels(top) - before.levels(id) <= 1
+    and (every other: NodeId {
+      if @has(other) and other != above { @is_balanced_at(other) }
+    })
+    and if above != no_node {
+      @has(above)
+        and @has_children_of(before, above, id, top)
+        and @levels(above) == before.levels(above)
+        and @levels(before.sibling(id)) == before.levels(before.sibling(id))
+    }
+}
+
+spec fn Tree.sibling(self, id: NodeId) -> NodeId {
+  if @left(@parent(id)) == id { @right(@parent(id)) } else { @left(@parent(id)) }
+}
+
+proof fn one_rotation_balances(before: Tree, tree: Tree, id: NodeId, tall: Side) {
+  spec child = before.child_of(id, tall)
+
+  require before.is_too_tall(id, tall), not before.leans_inward(child, tall)
+  require tree.has_rotated(before, id, tall), tree.has_recounted(before, id, child)
+
+  claim tree.has_rebalanced(before, id, child)
+
+  neighbors_are_linked(before, id)
+  neighbors_are_linked(before, child)
+  rotation_is_local(before, tree, id, tall)
+  prove before.is_balanced_at(child)
+  prove tree.is_balanced_at(id) and tree.is_balanced_at(child) by { cases tall }
+  prove -1 <= tree.levels(child) - before.levels(id) <= 1 by { cases tall }
+}
+
+proof fn two_rotations_balance(before: Tree, middle: Tree, tree: Tree, id: NodeId, tall: Side) {
+  spec child = before.child_of(id, tall)
+  spec top = before.child_of(child, tall.other())
+
+  require before.is_too_tall(id, tall), before.leans_inward(child, tall), middle.is_linked()
+  require middle.has_rotated(before, child, tall.other()), middle.has_recounted(before, child, top)
+  require tree.has_rotated(middle, id, tall),
+    tree.has_recounted(middle, id, middle.child_of(id, tall))
+
+  claim middle.child_of(id, tall) == top and tree.has_rebalanced(before, id, top)
+
+  neighbors_are_linked(before, id)
+  neighbors_are_linked(before, child)
+  neighbors_are_linked(before, top)
+  prove middle.child_of(id, tall) == top
+  rotation_is_local(before, middle, child, tall.other())
+  rotation_is_local(middle, tree, id, tall)
+  prove before.is_balanced_at(child) and before.is_balanced_at(top)
+  prove middle.is_balanced_at(child) by { cases tall }
+  prove tree.is_balanced_at(id) by { cases tall }
+  prove tree.is_balanced_at(top) by { cases tall }
+  prove -1 <= tree.levels(top) - before.levels(id) <= 1 by { cases tall }
+}
+
+proof fn rotation_is_local(before: Tree, tree: Tree, id: NodeId, side: Side) {
+  spec lifted = before.child_of(id, side)
+
+  require before.is_linked(), before.has(id), lifted != no_node
+  require tree.has_rotated(before, id, side), tree.has_recounted(before, id, lifted)
+
+  claim every other: NodeId { tree.has(other) == before.has(other) }
+  claim every other: NodeId {
+    if before.has(other) and other != id and other != lifted and other != before.parent(id) {
+      tree.is_balanced_at(other) == before.is_balanced_at(other)
+    }
+  } by {
+    prove before.is_linked_at(other) and before.is_linked_at(id)
+  }
+}
+
+proof fn only_parent_is_stale(before: Tree, tree: Tree, id: NodeId, top: NodeId) {
+  require before.is_linked(),
+    before.has(id),
+    before.is_balanced_except(id),
+    tree.has_rebalanced(before, id, top)
+  claim tree.is_balanced_except(
+    if tree.levels(top) == before.levels(id) { no_node } else { tree.parent(top) }
+  )
+
+  neighbors_are_linked(before, id)
+}
