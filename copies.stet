@@ -3,6 +3,8 @@
 // Nothing here lends out a copy for editing. A page that wants to change has to `leave` with bytes
 // of its own.
 
+part proofs/copies
+
 import ./tree { NodeId, Side, Spot, Tree }
 
 pub const page_size = 4096
@@ -33,6 +35,14 @@ pub type Copies {
   // The tree holds just the copies that exist.
   claim @tree.is_valid() and @tree.room() == @slots.size and @tree.size() == @count
   claim every id: CopyId { @tree.has(id) == (id < @slots.size and @slots[id].users > 0) }
+  // They're in order of checksum and then of bytes, and no two have the same of both.
+  claim every a: CopyId {
+    every b: CopyId {
+      if a != b and @tree.has(a) and @tree.has(b) and @tree.rank(a) <= @tree.rank(b) {
+        key_of(@tree, @slots, a).is_before(key_of(@tree, @slots, b))
+      }
+    }
+  }
 
 pub type Outcome = twin(CopyId) | no_twin(Spot) | unfinished
 
@@ -76,16 +86,24 @@ pub fn Copies.checksum(self, id: CopyId) -> u64 { @tree.checksum(id) }
 pub fn Copies.search(self, bytes: [u8], checksum: u64, max_comparisons: Int) -> Search {
   require bytes.size == page_size, max_comparisons >= 0
   claim if result.outcome is :twin(id) { @contents(id) == bytes and @user_count(id) > 0 }
-  claim if result.outcome is :no_twin(spot) { @is_empty_spot(spot) }
+  claim if result.outcome is :no_twin(spot) { @is_place_for(spot, bytes, checksum) }
   claim result.comparisons <= max_comparisons
+
+  // It never misses a twin.
+  claim every id: CopyId {
+    if @user_count(id) > 0 and @contents(id) == bytes and @checksum_of(id) == checksum {
+      result.outcome is not :no_twin(_)
+    }
+  }
 
   var spot = @tree.seek(Spot.top(), checksum), comparisons = 0
   while @tree.node_at(spot) is some(id) {
-    invariant @tree.has_spot(spot)
+    invariant @leads_to(spot, SortKey { checksum, bytes })
 
     if comparisons >= max_comparisons { return Search { outcome: :unfinished, comparisons } }
     comparisons += 1
     side = side_of(bytes, @bytes(id)) else return Search { outcome: :twin(id), comparisons }
+    proof comparison_narrows(self, spot, id, side, SortKey { checksum, bytes })
     spot = @tree.seek(Spot.below(id, side), checksum)
   }
 
@@ -96,6 +114,7 @@ pub fn Copies.search(self, bytes: [u8], checksum: u64, max_comparisons: Int) -> 
 fn side_of(bytes: [u8], other: [u8]) -> Side? {
   require bytes.size == other.size
   claim (result is none) == (bytes == other)
+  claim (result is some(:left)) == bytes.less(other)
 
   at = bytes.common_prefix(other).size
   if at == bytes.size { none } else if bytes[at] < other[at] { :left } else { :right }
@@ -106,7 +125,7 @@ pub fn Copies.next_id(self) -> CopyId { @ids[@count] }
 
 // Makes `bytes` a copy with one user, at the spot where a search has just failed to find them.
 pub fn Copies.add(edit self, spot: Spot, take bytes: PageBytes, checksum: u64) {
-  proved require @is_empty_spot(spot)
+  proved require @is_place_for(spot, bytes.value, checksum)
   spec added = (old self).next_id()
 
   claim (old self).user_count(added) == 0 and @user_count(added) == 1
@@ -156,11 +175,37 @@ pub spec fn Copies.user_count(self, id: CopyId) -> Int {
   if id < @slots.size { @slots[id].users } else { 0 }
 }
 
-pub spec fn Copies.contents(self, id: CopyId) -> [u8] {
-  if id < @slots.size and @slots[id].bytes is some(bytes) { bytes.value } else { [] }
+pub spec fn Copies.contents(self, id: CopyId) -> [u8] { contents_of(@slots, id) }
+
+spec fn contents_of(slots: [Slot], id: CopyId) -> [u8] {
+  if id < slots.size and slots[id].bytes is some(bytes) { bytes.value } else { [] }
 }
 
-pub spec fn Copies.is_empty_spot(self, spot: Spot) -> Bool { @tree.is_empty_spot(spot) }
+pub spec fn Copies.checksum_of(self, id: CopyId) -> u64 { @tree.checksum_of(id) }
+
+spec data SortKey { checksum: u64, bytes: List<u8> }
+
+spec fn SortKey.is_before(self, other: SortKey) -> Bool {
+  @checksum < other.checksum or (@checksum == other.checksum and @bytes.less(other.bytes))
+}
+
+spec fn key_of(tree: Tree, slots: [Slot], id: CopyId) -> SortKey {
+  SortKey { checksum: tree.checksum_of(id), bytes: contents_of(slots, id) }
+}
+
+// Whether the key belongs at this spot, or somewhere below it.
+spec fn Copies.leads_to(self, spot: Spot, key: SortKey) -> Bool {
+  @tree.has_spot(spot) and every id: CopyId {
+    if @tree.has(id) {
+      (@tree.rank(id) >= @tree.low(spot) or key_of(@tree, @slots, id).is_before(key))
+        and (@tree.rank(id) < @tree.high(spot) or key.is_before(key_of(@tree, @slots, id)))
+    }
+  }
+}
+
+pub spec fn Copies.is_place_for(self, spot: Spot, bytes: [u8], checksum: u64) -> Bool {
+  @tree.is_empty_spot(spot) and @leads_to(spot, SortKey { checksum, bytes })
+}
 
 pub spec fn Copies.is_as_in(self, before: Copies, id: CopyId) -> Bool {
   @user_count(id) == before.user_count(id) and @contents(id) == before.contents(id)

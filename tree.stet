@@ -62,12 +62,13 @@ pub fn Tree.node_at(self, spot: Spot) -> NodeId? {
 // Walks down from `start` to the first node with this checksum, or to the empty spot where one
 // would go.
 pub fn Tree.seek(self, start: Spot, checksum: u64) -> Spot {
-  proved require @is_valid() and @has_spot(start)
-  claim @has_spot(result)
+  proved require @is_valid() and @is_sorted() and @has_spot(start)
+  claim @narrows(start, result, checksum)
+  claim if @node_at(result) is some(found) { @checksum_of(found) == checksum }
 
   var spot = start, id = @link(start)
   while id != no_node {
-    invariant @has_spot(spot) and id == @held_by(spot)
+    invariant @narrows(start, spot, checksum) and id == @held_by(spot)
     decreases @high(spot) - @low(spot)
 
     node = @nodes[id]
@@ -300,6 +301,15 @@ pub spec fn Tree.rank(self, id: NodeId) -> Int { @span(id).rank }
 
 pub spec fn Tree.checksum_of(self, id: NodeId) -> u64 { @node(id).checksum }
 
+// It's up to the caller to keep this true, by where it inserts.
+pub spec fn Tree.is_sorted(self) -> Bool {
+  every a: NodeId {
+    every b: NodeId {
+      if @has(a) and @has(b) and @rank(a) <= @rank(b) { @checksum_of(a) <= @checksum_of(b) }
+    }
+  }
+}
+
 pub spec fn Tree.has_spot(self, spot: Spot) -> Bool { @has_or_none(spot.parent) }
 
 // The nodes at a spot and below it are those whose ranks are in `low(spot)..high(spot)`.
@@ -311,6 +321,20 @@ pub spec fn Tree.low(self, spot: Spot) -> Int {
 pub spec fn Tree.high(self, spot: Spot) -> Int {
   if spot.parent == no_node { return @size() }
   if spot.side is :left { @rank(spot.parent) } else { @span(spot.parent).high }
+}
+
+// Whether `spot` is at or below `start`, and leaves out only smaller checksums on its left and
+// larger ones on its right.
+pub spec fn Tree.narrows(self, start: Spot, spot: Spot, checksum: u64) -> Bool {
+  @has_spot(spot)
+    and @low(start) <= @low(spot)
+    and @high(spot) <= @high(start)
+    and every id: NodeId {
+      if @has(id) and @low(start) <= @rank(id) < @high(start) {
+        (@rank(id) >= @low(spot) or @checksum_of(id) < checksum)
+          and (@rank(id) < @high(spot) or @checksum_of(id) > checksum)
+      }
+    }
 }
 
 pub spec fn Tree.is_empty_spot(self, spot: Spot) -> Bool {

@@ -1,0 +1,23 @@
+part of copies
+
+// One comparison rules out a node, and all that's on its far side.
+proof fn comparison_narrows(copies: Copies, spot: Spot, id: CopyId, side: Side, key: SortKey) {
+  spec found = key_of(copies.tree, copies.slots, id)
+
+  require copies.leads_to(spot, key), copies.tree.node_at(spot) == id
+  require if side is :left { key.is_before(found) } else { found.is_before(key) }
+
+  claim copies.leads_to(Spot.below(id, side), key)
+
+  tree = copies.tree
+  prove tree.has(id)
+  prove every other: CopyId {
+    if tree.has(other) {
+      if side is :left {
+        tree.rank(other) < tree.rank(id) or key.is_before(key_of(tree, copies.slots, other))
+      } else {
+        tree.rank(other) > tree.rank(id) or key_of(tree, copies.slots, other).is_before(key)
+      }
+    }
+  }
+}
