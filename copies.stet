@@ -87,7 +87,8 @@ pub fn Copies.search(self, bytes: [u8], checksum: u64, max_comparisons: Int) -> 
   require bytes.size == page_size, max_comparisons >= 0
   claim if result.outcome is :twin(id) { @contents(id) == bytes and @user_count(id) > 0 }
   claim if result.outcome is :no_twin(spot) { @is_place_for(spot, bytes, checksum) }
-  claim result.comparisons <= max_comparisons
+  claim result.comparisons <= min(max_comparisons, tree.max_height)
+  claim if result.outcome is :unfinished { result.comparisons == max_comparisons < tree.max_height }
 
   // It never misses a twin.
   claim every id: CopyId {
@@ -99,6 +100,7 @@ pub fn Copies.search(self, bytes: [u8], checksum: u64, max_comparisons: Int) -> 
   var spot = @tree.seek(Spot.top(), checksum), comparisons = 0
   while @tree.node_at(spot) is some(id) {
     invariant @leads_to(spot, SortKey { checksum, bytes })
+    invariant comparisons + @tree.levels_at(spot) <= tree.max_height
 
     if comparisons >= max_comparisons { return Search { outcome: :unfinished, comparisons } }
     comparisons += 1

@@ -147,6 +147,7 @@ pub fn Memory.visit(edit self, slot: Size, number: Size, budget: Int) -> Visit {
   claim if (old self).is_written(slot, number) { @guests[slot].pages[number] is :own(_) }
   claim @keeps_other_pages(old self, slot, number)
   claim page.look_cost <= result.work <= budget
+  claim if budget >= page.max_search_cost { result.outcome is not :over_budget }
   claim @has_merged(old self, Int(result.outcome is :merged))
 
   visit = @guests[slot].pages[number].visit(edit @copies, budget)

@@ -3,6 +3,7 @@
 import xxh
 import ./copies { Copies, CopyId, PageBytes, page_size }
 import ./history { History }
+import ./tree
 
 // Work is counted in units of about one cache line. A checksum, a walk down the tree and a
 // comparison of two pages each take about as long as reading a page.
@@ -11,6 +12,9 @@ pub const page_cost = page_size / 64
 
 // A search is a look, a walk and, unless checksums collide, at most one comparison.
 pub const search_cost = look_cost + 2 * page_cost
+
+// If they all collide, it takes a comparison at each level of the tree.
+pub const max_search_cost = look_cost + (1 + tree.max_height) * page_cost
 
 pub type OwnPage { bytes: PageBytes, history: History }
 
@@ -80,6 +84,7 @@ pub fn Page.visit(edit self, edit copies: Copies, budget: Int) -> Visit {
   claim @contents(copies) == (old self).contents(old copies)
   claim if (old self).is_written() { self is :own(_) }
   claim look_cost <= result.work <= budget
+  claim if budget >= max_search_cost { result.outcome is not :over_budget }
   claim others_are_untouched(old self, old copies, self, copies)
   claim memory(self, copies) == memory(old self, old copies) - Int(result.outcome is :merged)
 

@@ -23,6 +23,8 @@ pub const min_budget = page.search_cost
 // This pays for about 60 checksums, or 30 merges.
 pub const default_budget = 4096
 
+claim default_budget >= page.max_search_cost
+
 pub type Budget = Int where it >= min_budget
 
 // Whether a guest's owner lets its pages be merged, with each other or with those of other guests.
@@ -251,9 +253,13 @@ pub fn Host.scan(edit self, budget: Budget = default_budget) -> Step {
   claim result.finished_pass or (old @cursor).is_before(@cursor.slot, @cursor.page)
   claim never allocates
 
+  // This much pays for any search, however many checksums collide.
+  claim if budget >= 2945 { result.gave_up == 0 }
+
   var step = Step {}
   while @cursor.slot < @memory.guests.size {
     invariant step.work <= budget
+    invariant if budget >= page.max_search_cost { step.gave_up == 0 }
     invariant @memory.has_merged(old @memory, step.merged)
     invariant @has_merged_no_written_page(old self)
     invariant if step.work == 0 {

@@ -10,6 +10,9 @@ pub type NodeId = u32
 
 const no_node: NodeId = 0xffff_ffff
 
+// A balanced tree with more levels would have more nodes than can be numbered.
+pub const max_height = 45
+
 pub type Side = left | right
 
 fn Side.other(self) -> Side {
@@ -64,11 +67,14 @@ pub fn Tree.node_at(self, spot: Spot) -> NodeId? {
 pub fn Tree.seek(self, start: Spot, checksum: u64) -> Spot {
   proved require @is_valid() and @is_sorted() and @has_spot(start)
   claim @narrows(start, result, checksum)
+  claim @levels_at(result) <= @levels_at(start) <= max_height
   claim if @node_at(result) is some(found) { @checksum_of(found) == checksum }
 
+  proof is_short(self, no_node, @held_by(start))
   var spot = start, id = @link(start)
   while id != no_node {
     invariant @narrows(start, spot, checksum) and id == @held_by(spot)
+    invariant @levels_at(spot) <= @levels_at(start)
     decreases @high(spot) - @low(spot)
 
     node = @nodes[id]
@@ -336,6 +342,9 @@ pub spec fn Tree.narrows(self, start: Spot, spot: Spot, checksum: u64) -> Bool {
       }
     }
 }
+
+// The most nodes that a walk down from this spot can meet.
+pub spec fn Tree.levels_at(self, spot: Spot) -> Int { @levels(@held_by(spot)) }
 
 pub spec fn Tree.is_empty_spot(self, spot: Spot) -> Bool {
   @has_spot(spot) and @low(spot) == @high(spot)

@@ -136,3 +136,48 @@ proof fn only_parent_is_stale(before: Tree, tree: Tree, id: NodeId, top: NodeId)
 
   neighbors_are_linked(before, id)
 }
+
+spec fn fewest_nodes(levels: Int) -> Int {
+  claim result >= 0
+
+  if levels <= 0 { 0 } else { fewest_nodes(levels - 1) + fewest_nodes(levels - 2) + 1 }
+}
+
+proof fn taller_needs_more(shorter: Int, taller: Int) {
+  require shorter <= taller
+  decreases taller - shorter
+  claim fewest_nodes(shorter) <= fewest_nodes(taller)
+
+  if shorter < taller { taller_needs_more(shorter, taller - 1) }
+}
+
+// Whether `id` is a subtree, perhaps empty, that's too small to have the stale node in it.
+spec fn Tree.is_balanced_below(self, stale: NodeId, id: NodeId) -> Bool {
+  @is_linked()
+    and @is_balanced_except(stale)
+    and @has_or_none(id)
+    and (stale == no_node or id == no_node or @span(id).size() < @span(stale).size())
+}
+
+proof fn height_needs_nodes(tree: Tree, stale: NodeId, id: NodeId) {
+  require tree.is_balanced_below(stale, id), tree.has(id)
+  decreases tree.levels(id)
+  claim fewest_nodes(tree.levels(id)) <= tree.span(id).size()
+
+  prove tree.is_linked_at(id) and tree.is_balanced_at(id)
+
+  if tree.left(id) != no_node { height_needs_nodes(tree, stale, tree.left(id)) }
+  if tree.right(id) != no_node { height_needs_nodes(tree, stale, tree.right(id)) }
+  taller_needs_more(tree.levels(id) - 2, tree.levels(id) - 1)
+}
+
+proof fn is_short(tree: Tree, stale: NodeId, id: NodeId) {
+  require tree.is_balanced_below(stale, id)
+  claim tree.levels(id) <= max_height
+
+  if tree.levels(id) > max_height {
+    height_needs_nodes(tree, stale, id)
+    taller_needs_more(max_height + 1, tree.levels(id))
+    prove fewest_nodes(max_height + 1) > no_node
+  }
+}

@@ -66,3 +66,44 @@ test "the default budget pays for the longest search that there can be" {
   expect fewest_nodes[46] > pagemerge.max_pages
   expect pagemerge.default_budget >= min_budget + 44 * 64
 }
+
+fn fewest_pages(levels: Int) -> Int {
+  if levels <= 0 { 0 } else { fewest_pages(levels - 1) + fewest_pages(levels - 2) + 1 }
+}
+
+// Returns the ranks of the sparsest tree with this many levels, a row at a time. Adding pages in
+// that order rotates nothing, and leaves the least of them alone at the bottom.
+fn ranks_of_sparsest_tree(levels: Int) -> List<Int> {
+  var ranks = List<Int>(), subtrees = Deque<(Int, Int)>()
+  subtrees.push_back((0, levels))
+  while subtrees.pop_front() is some((low, height)) {
+    if height <= 0 { continue }
+    rank = low + fewest_pages(height - 1)
+    ranks.push(rank)
+    subtrees.push_back((low, height - 1))
+    subtrees.push_back((rank + 1, height - 2))
+  }
+
+  ranks
+}
+
+test "the deepest twin costs a comparison for each level, and a step gives up with any less" {
+  levels = each(2, 5, 11)
+  pages = List.filled_by(fewest_pages(levels), number => colliding_page(u64(number))).sorted()
+  var host = Host.new()
+  late = host.add_guest(1, :refused)
+  host.write(late, 0, pages[0])
+  guest = host.add_guest(pages.size, :allowed)
+  for number, rank in ranks_of_sparsest_tree(levels) {
+    host.write(guest, number * page_size, pages[rank])
+  }
+
+  run_passes(edit host, 2)
+  host.set_sharing(late, :allowed)
+  run_passes(edit host, 1)
+
+  cost = 65 + 64 * levels
+  expect host.scan(cost - 1).gave_up == 1 and not host.is_merged(late, 0)
+  run_passes(edit host, 2, cost - 1)
+  expect host.scan(cost) == pagemerge.Step { work: cost, pages: 1, merged: 1 }
+}
