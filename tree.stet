@@ -69,6 +69,8 @@ pub fn Tree.seek(self, start: Spot, checksum: u64) -> Spot {
   claim @narrows(start, result, checksum)
   claim @levels_at(result) <= @levels_at(start) <= max_height
   claim if @node_at(result) is some(found) { @checksum_of(found) == checksum }
+  claim never panics
+  claim terminates
 
   proof is_short(self, no_node, @held_by(start))
   var spot = start, id = @link(start)
@@ -91,6 +93,8 @@ pub fn Tree.insert(edit self, spot: Spot, id: NodeId, checksum: u64) {
   require @node_at(spot) is none
   proved require @is_valid() and @can_insert(spot, id)
   claim @is_valid() and @has_inserted(old self, spot, id, checksum)
+  claim never panics
+  claim terminates
 
   @add_leaf(spot, id, checksum)
   @rebalance_from(spot.parent)
@@ -100,6 +104,7 @@ fn Tree.add_leaf(edit self, spot: Spot, id: NodeId, checksum: u64) {
   proved require @is_valid() and @can_insert(spot, id)
   claim @is_linked() and @has_inserted(old self, spot, id, checksum)
   claim @is_balanced_except(spot.parent)
+  claim never panics
 
   proof gap_has_one_spot(self, spot)
   @layout = proof_only(@layout.with_leaf(id, @low(spot)))
@@ -111,6 +116,8 @@ fn Tree.add_leaf(edit self, spot: Spot, id: NodeId, checksum: u64) {
 pub fn Tree.remove(edit self, id: NodeId) {
   proved require @is_valid() and @has(id)
   claim @is_valid() and @has_removed(old self, id)
+  claim never panics
+  claim terminates
 
   left = @child(id, :left)
   right = @child(id, :right)
@@ -151,6 +158,8 @@ fn Tree.substitute(edit self, id: NodeId, next: NodeId) {
       and (other == id or other == next or @span(other) == (old self).span(other))
   }
 
+  claim never panics
+
   proof neighbors_are_linked(self, id)
   @attach(@spot_of(id), next)
   @attach(Spot.below(next, :left), @child(id, :left))
@@ -169,6 +178,7 @@ fn Tree.substitute(edit self, id: NodeId, next: NodeId) {
 fn Tree.splice_out(edit self, id: NodeId) -> NodeId {
   proved require @is_valid() and @has(id) and (@left(id) == no_node or @right(id) == no_node)
   claim @is_linked() and @has_removed(old self, id) and @is_balanced_except(result)
+  claim never panics
 
   proof all_are_nested(self, id)
   @layout = proof_only(@layout.without(id))
@@ -196,9 +206,11 @@ fn Tree.spot_of(self, id: NodeId) -> Spot {
 
 // Points a spot at a subtree, which may be empty.
 fn Tree.attach(edit self, spot: Spot, id: NodeId) {
+  proved require @fits(spot.parent) and @fits(id)
   claim @room() == (old self).room() and @layout == old @layout
   claim @root == if spot.parent == no_node { id } else { old @root }
   claim every other: NodeId { @has_attached(old self, spot, id, other) }
+  claim never panics
 
   if spot.parent == no_node {
     @root = id
@@ -213,6 +225,8 @@ fn Tree.attach(edit self, spot: Spot, id: NodeId) {
 fn Tree.rebalance_from(edit self, start: NodeId) {
   proved require @is_linked() and @is_balanced_except(start)
   claim @is_valid() and @has_order_of(old self) and @room() == (old self).room()
+  claim never panics
+  claim terminates
 
   var id = start
   while id != no_node {
@@ -235,8 +249,10 @@ fn Tree.balance(edit self, id: NodeId) -> NodeId {
   claim @is_balanced_except(
     if @levels(result) == (old self).levels(id) { no_node } else { @parent(result) }
   )
+  claim never panics
 
   proof neighbors_are_linked(self, id)
+  proof sides_are_short(self, id, id)
   lean = Int(@height(@child(id, :right))) - Int(@height(@child(id, :left)))
   if -1 <= lean <= 1 {
     @update_height(id)
@@ -246,7 +262,9 @@ fn Tree.balance(edit self, id: NodeId) -> NodeId {
   tall: Side = if lean > 0 { :right } else { :left }
   child = @child(id, tall)
   proof neighbors_are_linked(self, child)
+  proof sides_are_short(self, id, child)
   if @height(@child(child, tall.other())) > @height(@child(child, tall)) {
+    proof sides_are_short(self, id, @child_of(child, tall.other()))
     _ = @rotate(child, tall.other())
   }
 
@@ -268,9 +286,11 @@ fn Tree.balance(edit self, id: NodeId) -> NodeId {
 // Lifts the node's child on `side` into the node's place, and returns that child.
 fn Tree.rotate(edit self, id: NodeId, side: Side) -> NodeId {
   proved require @is_linked() and @has(id) and @child_of(id, side) != no_node
+  proved require @can_count_levels(id) and @can_count_levels(@child_of(id, side))
   claim @is_linked() and @has_order_of(old self) and @room() == (old self).room()
   claim result == (old self).child_of(id, side) and @has_rotated(old self, id, side)
   claim @has_recounted(old self, id, result)
+  claim never panics
 
   lifted = @child(id, side)
   proof neighbors_are_linked(self, id)
@@ -279,15 +299,23 @@ fn Tree.rotate(edit self, id: NodeId, side: Side) -> NodeId {
   @attach(@spot_of(id), lifted)
   @attach(Spot.below(id, side), @child(lifted, side.other()))
   @attach(Spot.below(lifted, side.other()), id)
+  prove @child_of(lifted, side) == (old self).child_of(lifted, side)
+    and @child_of(lifted, side.other()) == id
+  prove @fits(@left(lifted)) and @fits(@right(lifted))
+  prove @fits(@left(id)) and @fits(@right(id)) and @can_count_levels(id)
   @update_height(id)
+  prove @fits(@left(lifted)) and @fits(@right(lifted)) and @levels_needed(lifted) <= u8.max_value()
   @update_height(lifted)
   proof rotation_keeps_links(old self, self, id, side)
   lifted
 }
 
 fn Tree.update_height(edit self, id: NodeId) {
+  proved require id < @room() and @levels_needed(id) <= u8.max_value()
+  proved require @fits(@left(id)) and @fits(@right(id))
   claim @has_links_of(old self) and @node(id).height == (old self).levels_needed(id)
   claim every other: NodeId { other == id or @levels(other) == (old self).levels(other) }
+  claim never panics
 
   @nodes[id].height = max(@height(@child(id, :left)), @height(@child(id, :right))) + 1
 }

@@ -10,6 +10,9 @@ spec fn Tree.levels_needed(self, id: NodeId) -> Int {
   max(@levels(@left(id)), @levels(@right(id))) + 1
 }
 
+// Whether a height one above this node's would still fit in a Node.
+spec fn Tree.can_count_levels(self, id: NodeId) -> Bool { @levels_needed(id) < u8.max_value() }
+
 spec fn Tree.lean(self, id: NodeId) -> Int { @levels(@right(id)) - @levels(@left(id)) }
 
 spec fn Tree.is_balanced_at(self, id: NodeId) -> Bool {
@@ -180,4 +183,14 @@ proof fn is_short(tree: Tree, stale: NodeId, id: NodeId) {
     taller_needs_more(max_height + 1, tree.levels(id))
     prove fewest_nodes(max_height + 1) > no_node
   }
+}
+
+proof fn sides_are_short(tree: Tree, stale: NodeId, id: NodeId) {
+  require tree.is_linked(), tree.is_balanced_except(stale), tree.has(id)
+  require tree.span(id).size() <= tree.span(stale).size()
+  claim tree.levels_needed(id) <= max_height + 1
+
+  neighbors_are_linked(tree, id)
+  is_short(tree, stale, tree.left(id))
+  is_short(tree, stale, tree.right(id))
 }

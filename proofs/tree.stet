@@ -85,6 +85,8 @@ spec fn Tree.held_by(self, spot: Spot) -> NodeId {
   if spot.parent == no_node { @root } else { @child_of(spot.parent, spot.side) }
 }
 
+spec fn Tree.fits(self, id: NodeId) -> Bool { id == no_node or id < @room() }
+
 spec fn Tree.has_or_none(self, id: NodeId) -> Bool { id == no_node or @has(id) }
 
 // Whether a node has the children that it had, but with `to` in the place of `from`.
