@@ -26,6 +26,7 @@ pub type Copies {
   // A slot holds memory just while it has users, and `count` is the number that do.
   claim every slot in @slots { (slot.bytes is none) == (slot.users == 0) }
   claim @count == @slots.count(slot => slot.bytes is not none)
+  claim @count <= @slots.sum(slot => Int(slot.users))
   // No slot that's in use can be handed out again.
   claim @ids.size == @slots.size
   claim every at in @count..@ids.size { @ids[at] < @slots.size and @slots[@ids[at]].users == 0 }
@@ -57,6 +58,8 @@ pub fn Copies.new() -> Copies {
 // Makes room for `size` copies, so that `add` never has to allocate.
 pub fn Copies.grow_to(edit self, size: u32) {
   claim @count == old @count and every id: CopyId { @is_as_in(old self, id) }
+  claim @total_users() == (old self).total_users() and @room() == max(size, (old self).room())
+  claim never panics
 
   for id in @slots.size..size {
     @slots.push(Slot {})
@@ -67,7 +70,9 @@ pub fn Copies.grow_to(edit self, size: u32) {
 }
 
 pub fn Copies.bytes(self, id: CopyId) -> [u8] {
+  proved require @user_count(id) > 0
   claim result == @contents(id) and @user_count(id) > 0 and result.size == page_size
+  claim never panics
 
   some(bytes) = @slots[id].bytes else panic("a page points only at a copy that exists")
   bytes.value
@@ -97,10 +102,14 @@ pub fn Copies.search(self, bytes: [u8], checksum: u64, max_comparisons: Int) -> 
     }
   }
 
+  claim never panics
+  claim terminates
+
   var spot = @tree.seek(Spot.top(), checksum), comparisons = 0
   while @tree.node_at(spot) is some(id) {
     invariant @leads_to(spot, SortKey { checksum, bytes })
     invariant comparisons + @tree.levels_at(spot) <= tree.max_height
+    decreases tree.max_height - comparisons
 
     if comparisons >= max_comparisons { return Search { outcome: :unfinished, comparisons } }
     comparisons += 1
@@ -128,11 +137,15 @@ pub fn Copies.next_id(self) -> CopyId { @ids[@count] }
 // Makes `bytes` a copy with one user, at the spot where a search has just failed to find them.
 pub fn Copies.add(edit self, spot: Spot, take bytes: PageBytes, checksum: u64) {
   proved require @is_place_for(spot, bytes.value, checksum)
+  proved require @total_users() < @room()
   spec added = (old self).next_id()
 
   claim (old self).user_count(added) == 0 and @user_count(added) == 1
   claim @contents(added) == (old bytes).value and @count == old @count + 1
   claim every other: CopyId { other == added or @is_as_in(old self, other) }
+  claim @total_users() == (old self).total_users() + 1 and @room() == (old self).room()
+  claim never panics
+  claim terminates
 
   id = @next_id()
   @count += 1
@@ -142,17 +155,23 @@ pub fn Copies.add(edit self, spot: Spot, take bytes: PageBytes, checksum: u64) {
 
 pub fn Copies.join(edit self, id: CopyId) {
   require @users(id) > 0
+  proved require id < @room() and @total_users() < @room()
   claim @user_count(id) == (old self).user_count(id) + 1
   claim @contents(id) == (old self).contents(id) and @count == old @count
   claim every other: CopyId { other == id or @is_as_in(old self, other) }
+  claim @total_users() == (old self).total_users() + 1 and @room() == (old self).room()
+  claim never panics
 
   @slots[id].users += 1
 }
 
 // Takes one user off a copy. The last user gets the copy's memory, and the copy is gone.
 pub fn Copies.release(edit self, id: CopyId) -> PageBytes? {
+  proved require @user_count(id) > 0
   claim @has_lost_a_user(old self, id) and (result is none) == (@user_count(id) > 0)
   claim if result is some(bytes) { bytes.value == (old self).contents(id) }
+  claim never panics
+  claim terminates
 
   @slots[id].users -= 1
   if @slots[id].users > 0 { return none }
@@ -165,7 +184,10 @@ pub fn Copies.release(edit self, id: CopyId) -> PageBytes? {
 
 // Takes one user off a copy, and gives it bytes of its own. They're copied only if others remain.
 pub fn Copies.leave(edit self, id: CopyId) -> PageBytes {
+  proved require @user_count(id) > 0
   claim @has_lost_a_user(old self, id) and result.value == (old self).contents(id)
+  claim never panics
+  claim terminates
 
   if @release(id) is some(bytes) { return bytes }
   @slots[id].bytes else panic("a copy that has users has bytes")
@@ -176,6 +198,10 @@ pub fn Copies.leave(edit self, id: CopyId) -> PageBytes {
 pub spec fn Copies.user_count(self, id: CopyId) -> Int {
   if id < @slots.size { @slots[id].users } else { 0 }
 }
+
+pub spec fn Copies.total_users(self) -> Int { @slots.sum(slot => Int(slot.users)) }
+
+pub spec fn Copies.room(self) -> Int { @slots.size }
 
 pub spec fn Copies.contents(self, id: CopyId) -> [u8] { contents_of(@slots, id) }
 
@@ -216,6 +242,8 @@ pub spec fn Copies.is_as_in(self, before: Copies, id: CopyId) -> Bool {
 pub spec fn Copies.has_lost_a_user(self, before: Copies, id: CopyId) -> Bool {
   @user_count(id) == before.user_count(id) - 1
     and (@user_count(id) == 0 or @contents(id) == before.contents(id))
+    and @total_users() == before.total_users() - 1
+    and @room() == before.room()
     and @count == before.count - Int(@user_count(id) == 0)
     and every other: CopyId { other == id or @is_as_in(before, other) }
 }

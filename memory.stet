@@ -5,6 +5,7 @@
 part proofs/memory
 
 import ./copies { Copies, CopyId, page_size }
+import ./counter
 import ./page { Page, Visit }
 
 // Whether a guest's owner lets its pages be merged, with each other or with those of other guests.
@@ -33,6 +34,8 @@ pub type Memory {
   claim @page_count == @guests.sum(guest => guest.pages.size)
   claim @page_count - (@merges - @merges_undone - @merges_dropped)
     == own_pages(@guests) + @copies.count
+  // There's room for each page to become a copy.
+  claim own_pages(@guests) + @copies.total_users() == @page_count <= @copies.room()
 
 pub fn Memory.new() -> Memory {
   claim result.guests.is_empty()
@@ -42,12 +45,15 @@ pub fn Memory.new() -> Memory {
 
 // Adds a guest whose memory is all zeros, and returns its slot.
 pub fn Memory.add_guest(edit self, serial: Size, page_count: Size, sharing: Sharing) -> Size {
+  proved require @page_count + page_count <= u32.max_value()
   claim result < @guests.size and @guests[result].serial == serial
   claim @guests[result].sharing == sharing and @guests[result].pages.size == page_count
   claim every number in 0..page_count { @contents(result, number) == [u8(0); page_size] }
   claim result == old @guests.size or (old @guests)[result].serial is none
   claim @keeps_other_guests(old self, result)
   claim @has_counted(old self, merged: 0, undone: 0, dropped: 0)
+  claim never panics
+  claim terminates
 
   slot =
     @guests.find_where(guest => guest.pages.is_empty() and guest.serial is none) else @guests.size
@@ -61,18 +67,29 @@ pub fn Memory.add_guest(edit self, serial: Size, page_count: Size, sharing: Shar
 }
 
 pub fn Memory.remove_guest(edit self, slot: Size) {
+  proved require slot < @guests.size
   claim @guests.size == old @guests.size and @guests[slot].serial is none
   claim @keeps_other_guests(old self, slot)
   claim @counts_losses_as_dropped(old self)
+  claim never panics
+  claim terminates
 
-  while not @guests[slot].pages.is_empty() { @drop_last_page(slot) }
+  while not @guests[slot].pages.is_empty() {
+    decreases @guests[slot].pages.size
+
+    @drop_last_page(slot)
+  }
+
   @guests[slot] = Guest { serial: none, sharing: :refused, pages: [] }
 }
 
 fn Memory.drop_last_page(edit self, slot: Size) {
+  proved require @has_page(slot, 0)
   claim @guests.size == old @guests.size and @keeps_other_guests(old self, slot)
   claim @guests[slot].pages.size == (old @guests)[slot].pages.size - 1
   claim @counts_losses_as_dropped(old self)
+  claim never panics
+  claim terminates
 
   last = @guests[slot].pages.pop() else panic("the guest has a page")
   if last.is_merged(@copies) { @merges_dropped += 1 }
@@ -81,10 +98,13 @@ fn Memory.drop_last_page(edit self, slot: Size) {
 }
 
 pub fn Memory.set_sharing(edit self, slot: Size, sharing: Sharing) {
+  proved require slot < @guests.size
   claim @guests.size == old @guests.size and @keeps_other_guests(old self, slot)
   claim @guests[slot].sharing == sharing and @keeps_guest_memory(old self, slot)
   claim @counts_losses_as_dropped(old self)
   claim if sharing is :allowed { @saved_pages() == (old self).saved_pages() }
+  claim never panics
+  claim terminates
 
   if sharing is :refused {
     for number in 0..@guests[slot].pages.size {
@@ -101,29 +121,37 @@ pub fn Memory.set_sharing(edit self, slot: Size, sharing: Sharing) {
 }
 
 fn Memory.separate(edit self, slot: Size, number: Size) {
+  proved require @has_page(slot, number)
   claim @guests[slot].pages[number] is :own(_)
   claim if (old self).is_written(slot, number) { @is_written(slot, number) }
   claim @contents(slot, number) == (old self).contents(slot, number)
   claim @keeps_other_pages(old self, slot, number)
   claim @counts_losses_as_dropped(old self)
+  claim never panics
+  claim terminates
 
   if @is_merged(slot, number) { @merges_dropped += 1 }
   @guests[slot].pages[number].separate(edit @copies)
 }
 
 pub fn Memory.bytes(self, slot: Size, number: Size) -> [u8] {
+  proved require @has_page(slot, number)
   claim result == @contents(slot, number) and result.size == page_size
+  claim never panics
 
   @guests[slot].pages[number].bytes(@copies)
 }
 
 pub fn Memory.is_merged(self, slot: Size, number: Size) -> Bool {
+  proved require @has_page(slot, number)
   claim result == @guests[slot].pages[number].has_twin(@copies)
+  claim never panics
 
   @guests[slot].pages[number].is_merged(@copies)
 }
 
 pub fn Memory.write(edit self, slot: Size, number: Size, offset: Size, bytes: [u8]) {
+  proved require @has_page(slot, number) and offset + bytes.size <= page_size
   spec before = (old self).contents(slot, number)
   spec had_twin = (old @guests)[slot].pages[number].has_twin(old @copies)
 
@@ -136,6 +164,8 @@ pub fn Memory.write(edit self, slot: Size, number: Size, offset: Size, bytes: [u
   claim @keeps_other_pages(old self, slot, number)
   claim @merges == old @merges and @merges_dropped == old @merges_dropped
   claim @merges_undone == old @merges_undone + Int(had_twin)
+  claim never panics
+  claim terminates
 
   if @is_merged(slot, number) { @merges_undone += 1 }
   @guests[slot].pages[number].write(edit @copies, offset, bytes)
@@ -143,15 +173,18 @@ pub fn Memory.write(edit self, slot: Size, number: Size, offset: Size, bytes: [u
 
 pub fn Memory.visit(edit self, slot: Size, number: Size, budget: Int) -> Visit {
   require @guests[slot].sharing is :allowed
+  proved require @has_page(slot, number) and budget >= page.look_cost
   claim @contents(slot, number) == (old self).contents(slot, number)
   claim if (old self).is_written(slot, number) { @guests[slot].pages[number] is :own(_) }
   claim @keeps_other_pages(old self, slot, number)
-  claim page.look_cost <= result.work <= budget
+  claim page.look_cost <= result.work <= min(budget, page.max_search_cost)
   claim if budget >= page.max_search_cost { result.outcome is not :over_budget }
   claim @has_merged(old self, Int(result.outcome is :merged))
+  claim never panics except [counter.is_full]
+  claim terminates
 
   visit = @guests[slot].pages[number].visit(edit @copies, budget)
-  if visit.outcome is :merged { @merges += 1 }
+  if visit.outcome is :merged { @merges = counter.one_more(@merges) }
   visit
 }
 

@@ -33,7 +33,9 @@ pub fn Page.zeros() -> Page {
 }
 
 pub fn Page.bytes(self, copies: Copies) -> [u8] {
+  proved require @is_counted_in(copies)
   claim result == @contents(copies) and result.size == page_size
+  claim never panics
 
   match self {
     :own(own) => own.bytes.value
@@ -49,10 +51,13 @@ pub fn Page.is_merged(self, copies: Copies) -> Bool {
 
 // Gives the page bytes of its own, if it has none.
 pub fn Page.separate(edit self, edit copies: Copies) {
+  proved require @is_counted_in(copies)
   claim self is :own(_) and @contents(copies) == (old self).contents(old copies)
   claim if (old self).is_written() { @is_written() }
   claim others_are_untouched(old self, old copies, self, copies)
   claim memory(self, copies) == memory(old self, old copies) + Int((old self).has_twin(old copies))
+  claim never panics
+  claim terminates
 
   :settled(id) = self else return
   history = History.new(copies.checksum(id))
@@ -61,6 +66,7 @@ pub fn Page.separate(edit self, edit copies: Copies) {
 
 pub fn Page.write(edit self, edit copies: Copies, offset: Size, bytes: [u8]) {
   require offset + bytes.size <= page_size
+  proved require @is_counted_in(copies)
   spec before = (old self).contents(old copies)
 
   claim @is_written()
@@ -71,6 +77,8 @@ pub fn Page.write(edit self, edit copies: Copies, offset: Size, bytes: [u8]) {
 
   claim others_are_untouched(old self, old copies, self, copies)
   claim memory(self, copies) == memory(old self, old copies) + Int((old self).has_twin(old copies))
+  claim never panics
+  claim terminates
 
   @separate(edit copies)
   :own(own) = edit self else panic("the page has just been separated")
@@ -81,12 +89,16 @@ pub fn Page.write(edit self, edit copies: Copies, offset: Size, bytes: [u8]) {
 // Visits the page, and does at most `budget` units of work. If that isn't enough, nothing changes.
 pub fn Page.visit(edit self, edit copies: Copies, budget: Int) -> Visit {
   require budget >= look_cost
+  proved require @is_counted_in(copies)
+  proved require if self is :own(_) { copies.total_users() < copies.room() }
   claim @contents(copies) == (old self).contents(old copies)
   claim if (old self).is_written() { self is :own(_) }
-  claim look_cost <= result.work <= budget
+  claim look_cost <= result.work <= min(budget, max_search_cost)
   claim if budget >= max_search_cost { result.outcome is not :over_budget }
   claim others_are_untouched(old self, old copies, self, copies)
   claim memory(self, copies) == memory(old self, old copies) - Int(result.outcome is :merged)
+  claim never panics
+  claim terminates
 
   :own(own) = edit self else return Visit { outcome: :already_settled, work: look_cost }
   if own.history.rest > 0 or own.history.is_written { return own.pass_over(budget) }
@@ -135,6 +147,10 @@ pub spec fn Page.contents(self, copies: Copies) -> [u8] {
 
 pub spec fn Page.points_at(self, id: CopyId) -> Bool { self is :settled(its) and its == id }
 
+pub spec fn Page.is_counted_in(self, copies: Copies) -> Bool {
+  if self is :settled(id) { copies.user_count(id) > 0 } else { true }
+}
+
 pub spec fn Page.has_twin(self, copies: Copies) -> Bool {
   self is :settled(id) and copies.user_count(id) > 1
 }
@@ -152,9 +168,12 @@ pub spec fn others_are_untouched(
   new_page: Page,
   new_copies: Copies,
 ) -> Bool {
-  every id: CopyId {
-    others = copies.user_count(id) - Int(page.points_at(id))
-    new_copies.user_count(id) == others + Int(new_page.points_at(id))
-      and (others <= 0 or new_copies.contents(id) == copies.contents(id))
-  }
+  new_copies.room() == copies.room()
+    and new_copies.total_users() + Int(new_page is :own(_))
+      == copies.total_users() + Int(page is :own(_))
+    and every id: CopyId {
+      others = copies.user_count(id) - Int(page.points_at(id))
+      new_copies.user_count(id) == others + Int(new_page.points_at(id))
+        and (others <= 0 or new_copies.contents(id) == copies.contents(id))
+    }
 }

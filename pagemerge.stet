@@ -8,6 +8,7 @@ pub module
 part proofs/pagemerge
 
 import ./copies
+import ./counter
 import ./memory { Memory }
 import ./page
 
@@ -117,11 +118,13 @@ pub fn Host.add_guest(edit self, page_count: Size, sharing: Sharing) -> GuestId 
 
   claim every other: GuestId { not (old self).has_guest(other) or @keeps(old self, other) }
   claim @memory.has_counted(old @memory, merged: 0, undone: 0, dropped: 0)
+  claim never panics except [counter.is_full]
+  claim terminates
 
   if page_count > max_pages - @memory.page_count { fail :too_many_pages }
 
   serial = @next_serial
-  @next_serial += 1
+  @next_serial = counter.one_more(serial)
   GuestId { slot: @memory.add_guest(serial, page_count, sharing), serial }
 }
 
@@ -131,6 +134,8 @@ pub fn Host.remove_guest(edit self, id: GuestId) fails Problem {
   claim if fails { identical(self, old self) } else { @is_dead(id) }
   claim every other: GuestId { other == id or @keeps(old self, other) }
   claim @memory.counts_losses_as_dropped(old @memory)
+  claim never panics
+  claim terminates
 
   @memory.remove_guest(@slot_of(id))
 }
@@ -144,6 +149,8 @@ pub fn Host.set_sharing(edit self, id: GuestId, sharing: Sharing) fails Problem 
   claim every other: GuestId { other == id or @keeps(old self, other) }
   claim @memory.counts_losses_as_dropped(old @memory)
   claim if sharing is :allowed { @memory.saved_pages() == (old @memory).saved_pages() }
+  claim never panics
+  claim terminates
 
   @memory.set_sharing(@slot_of(id), sharing)
 }
@@ -151,6 +158,8 @@ pub fn Host.set_sharing(edit self, id: GuestId, sharing: Sharing) fails Problem 
 // Returns the number of bytes in a guest's memory.
 pub fn Host.memory_size(self, id: GuestId) -> Int fails Problem {
   claim succeeds == @has_guest(id) and if succeeds { result == @size_of(id) }
+  claim never panics
+  claim terminates
 
   @memory.guests[@slot_of(id)].pages.size * page_size
 }
@@ -162,6 +171,9 @@ pub fn Host.read(self, id: GuestId, address: Int, edit out: [u8]) fails Problem 
   claim if succeeds {
     every at in 0..out.size { out[at] == @byte(id, address + at) }
   }
+
+  claim never panics
+  claim terminates
 
   @check_range(id, address, out.size)
 
@@ -191,6 +203,8 @@ pub fn Host.write(edit self, id: GuestId, address: Int, bytes: [u8]) fails Probl
   }
 
   claim if bytes.is_empty() { identical(self, old self) }
+  claim never panics
+  claim terminates
 
   @check_range(id, address, bytes.size)
 
@@ -223,6 +237,8 @@ pub fn Host.is_merged(self, id: GuestId, address: Int) -> Bool fails Problem {
   }
 
   claim if succeeds and result { @allows_sharing(id) and not @is_written(id, address) }
+  claim never panics
+  claim terminates
 
   @check_range(id, address, 1)
   proof twin_has_an_address(self, id, address)
@@ -255,6 +271,8 @@ pub fn Host.scan(edit self, budget: Budget = default_budget) -> Step {
 
   // This much pays for any search, however many checksums collide.
   claim if budget >= 2945 { result.gave_up == 0 }
+  claim never panics except [counter.is_full]
+  claim terminates
 
   var step = Step {}
   while @cursor.slot < @memory.guests.size {
@@ -269,6 +287,15 @@ pub fn Host.scan(edit self, budget: Budget = default_budget) -> Step {
     }
 
     invariant @keeps_writes_marked_outside(old self, @cursor)
+
+    // Even with no limit on its budget, a step is too short for its counts to overflow.
+    invariant step.merged + step.changing + step.gave_up
+      <= step.pages
+      <= @cursor.pages_passed(old @memory.guests)
+    invariant step.work <= @cursor.slot + step.pages * page.max_search_cost
+    decreases (@memory.guests.size - @cursor.slot, Size.largest() - @cursor.page)
+
+    proof pages_passed_are_few(old @memory, @cursor)
 
     if step.work == budget { return step }
 
@@ -307,6 +334,8 @@ pub fn Host.stats(self) -> Stats {
   claim result.saved_pages() == @memory.saved_pages() and result.merges == @memory.merges
   claim result.merges_undone == @memory.merges_undone
   claim result.merges_dropped == @memory.merges_dropped
+  claim never panics
+  claim terminates
 
   Stats {
     guest_pages: @memory.page_count,
@@ -406,6 +435,11 @@ pub spec fn Host.is_after_write(self, before: Host, id: GuestId, start: Int, byt
 
 spec fn Cursor.is_before(self, slot: Int, number: Int) -> Bool {
   @slot < slot or (@slot == slot and @page < number)
+}
+
+spec fn Cursor.pages_passed(self, guests: [memory.Guest]) -> Int {
+  guests[..min(@slot, guests.size)].sum(guest => guest.pages.size)
+    + if @slot < guests.size { min(@page, guests[@slot].pages.size) } else { 0 }
 }
 
 spec fn Host.has_merged_no_written_page(self, before: Host) -> Bool {

@@ -4,13 +4,14 @@ part of copies
 proof fn comparison_narrows(copies: Copies, spot: Spot, id: CopyId, side: Side, key: SortKey) {
   spec found = key_of(copies.tree, copies.slots, id)
 
-  require copies.leads_to(spot, key), copies.tree.node_at(spot) == id
+  require copies.leads_to(spot, key), copies.tree.has(id)
+  require copies.tree.low(Spot.below(id, :left)) == copies.tree.low(spot)
+  require copies.tree.high(Spot.below(id, :right)) == copies.tree.high(spot)
   require if side is :left { key.is_before(found) } else { found.is_before(key) }
 
   claim copies.leads_to(Spot.below(id, side), key)
 
   tree = copies.tree
-  prove tree.has(id)
   prove every other: CopyId {
     if tree.has(other) {
       if side is :left {

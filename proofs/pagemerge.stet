@@ -16,3 +16,16 @@ proof fn twin_has_an_address(host: Host, id: GuestId, address: Int) {
     }
   }
 }
+
+proof fn pages_passed_are_few(held: Memory, cursor: Cursor) {
+  require cursor.slot < held.guests.size
+  claim cursor.pages_passed(held.guests)
+    <= Cursor { slot: cursor.slot + 1 }.pages_passed(held.guests)
+    <= max_pages
+
+  sum_join(
+    held.guests[..cursor.slot + 1],
+    held.guests[cursor.slot + 1..],
+    guest => guest.pages.size,
+  )
+}

@@ -1,0 +1,10 @@
+// Totals that only grow. They're the one thing here that could panic, once 2^56 merges were made or
+// guests were added. At one in each microsecond, that takes over 2,000 years.
+
+pub fn one_more(total: Size) -> Size {
+  claim result == total + 1
+
+  Size.of(total + 1) else is_full()
+}
+
+pub fn is_full() -> never { panic("a total has passed 2^56") }
