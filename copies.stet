@@ -5,6 +5,7 @@
 
 part proofs/copies
 
+import cost
 import ./tree { NodeId, Side, Spot, Tree }
 
 pub const page_size = 4096
@@ -104,11 +105,16 @@ pub fn Copies.search(self, bytes: [u8], checksum: u64, max_comparisons: Int) -> 
 
   claim never panics
   claim terminates
+  claim if succeeds { side_of.calls.size == result.comparisons }
+  claim cost.steps() <= tree.max_height + 2 + result.comparisons * (page_size + 10)
 
   var spot = @tree.seek(Spot.top(), checksum), comparisons = 0
   while @tree.node_at(spot) is some(id) {
     invariant @leads_to(spot, SortKey { checksum, bytes })
     invariant comparisons + @tree.levels_at(spot) <= tree.max_height
+    invariant side_of.calls.size == comparisons
+    invariant cost.steps() + @tree.levels_at(spot)
+      <= tree.max_height + 1 + comparisons * (page_size + 10)
     decreases tree.max_height - comparisons
 
     if comparisons >= max_comparisons { return Search { outcome: :unfinished, comparisons } }
@@ -126,6 +132,7 @@ fn side_of(bytes: [u8], other: [u8]) -> Side? {
   require bytes.size == other.size
   claim (result is none) == (bytes == other)
   claim (result is some(:left)) == bytes.less(other)
+  claim cost.steps() <= bytes.size + 8
 
   at = bytes.common_prefix(other).size
   if at == bytes.size { none } else if bytes[at] < other[at] { :left } else { :right }
@@ -146,6 +153,7 @@ pub fn Copies.add(edit self, spot: Spot, take bytes: PageBytes, checksum: u64) {
   claim @total_users() == (old self).total_users() + 1 and @room() == (old self).room()
   claim never panics
   claim terminates
+  claim cost.steps() <= tree.max_height + 3
 
   id = @next_id()
   @count += 1

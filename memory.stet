@@ -4,6 +4,7 @@
 
 part proofs/memory
 
+import cost
 import ./copies { Copies, CopyId, page_size }
 import ./counter
 import ./page { Page, Visit }
@@ -182,6 +183,8 @@ pub fn Memory.visit(edit self, slot: Size, number: Size, budget: Int) -> Visit {
   claim @has_merged(old self, Int(result.outcome is :merged))
   claim never panics except [counter.is_full]
   claim terminates
+  claim cost.steps() <= 65 * result.work
+  claim result.work == page.look_cost + page.page_cost * page.costly_calls()
 
   visit = @guests[slot].pages[number].visit(edit @copies, budget)
   if visit.outcome is :merged { @merges = counter.one_more(@merges) }

@@ -1,5 +1,6 @@
 // One page of a guest's memory, and what a write or the scanner's visit does to it.
 
+import cost
 import xxh
 import ./copies { Copies, CopyId, PageBytes, page_size }
 import ./history { History }
@@ -99,6 +100,8 @@ pub fn Page.visit(edit self, edit copies: Copies, budget: Int) -> Visit {
   claim memory(self, copies) == memory(old self, old copies) - Int(result.outcome is :merged)
   claim never panics
   claim terminates
+  claim cost.steps() <= 65 * result.work
+  claim result.work == look_cost + page_cost * costly_calls()
 
   :own(own) = edit self else return Visit { outcome: :already_settled, work: look_cost }
   if own.history.rest > 0 or own.history.is_written { return own.pass_over(budget) }
@@ -137,6 +140,11 @@ fn OwnPage.pass_over(edit self, budget: Int) -> Visit {
 }
 
 // The claims are written in terms of these definitions, which are never compiled.
+
+// The checksums, walks down the tree and comparisons of two pages that a call has really made.
+pub spec fn costly_calls() -> Int {
+  xxh.xxh64.calls.size + Copies.search.calls.size + copies.side_of.calls.size
+}
 
 pub spec fn Page.contents(self, copies: Copies) -> [u8] {
   match self {

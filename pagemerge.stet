@@ -7,6 +7,7 @@ pub module
 
 part proofs/pagemerge
 
+import cost
 import ./copies
 import ./counter
 import ./memory { Memory }
@@ -88,6 +89,7 @@ pub unique type Host {
   next_serial: Size = 0,
   cursor: Cursor = Cursor {},
 }
+  claim @cursor.slot <= @memory.guests.size
   // No serial is given out twice, so a removed guest's id stays dead.
   claim every guest in @memory.guests {
     if guest.serial is some(serial) { serial < @next_serial }
@@ -256,10 +258,7 @@ pub fn Host.scan(edit self, budget: Budget = default_budget) -> Step {
   claim @has_merged_no_written_page(old self)
 
   // One that the step didn't reach is still marked as written.
-  claim @keeps_writes_marked_outside(
-    old self,
-    if result.finished_pass { Cursor { slot: @memory.guests.size } } else { @cursor },
-  )
+  claim @keeps_writes_marked_outside(old self, @end_of(result))
 
   // Each merge that it reports frees a page, and is added to the total.
   claim @memory.has_merged(old @memory, result.merged)
@@ -269,6 +268,16 @@ pub fn Host.scan(edit self, budget: Budget = default_budget) -> Step {
   claim result.finished_pass or (old @cursor).is_before(@cursor.slot, @cursor.page)
   claim never allocates
 
+  // It reports the work that it did: 1 for each page that it looked at or guest that it left, and
+  // 64 for each checksum, walk and comparison.
+  claim result.work
+    == Memory.visit.calls.size
+      + (@end_of(result).slot - old @cursor.slot)
+      + 64 * page.costly_calls()
+
+  // No other loop or copy goes unpaid for. Stet counts a comparison of two pages as 4104 steps.
+  claim cost.steps() <= 66 * result.work + 1
+
   // This much pays for any search, however many checksums collide.
   claim if budget >= 2945 { result.gave_up == 0 }
   claim never panics except [counter.is_full]
@@ -277,6 +286,9 @@ pub fn Host.scan(edit self, budget: Budget = default_budget) -> Step {
   var step = Step {}
   while @cursor.slot < @memory.guests.size {
     invariant step.work <= budget
+    invariant step.work
+      == Memory.visit.calls.size + (@cursor.slot - old @cursor.slot) + 64 * page.costly_calls()
+    invariant cost.steps() <= 66 * step.work
     invariant if budget >= page.max_search_cost { step.gave_up == 0 }
     invariant @memory.has_merged(old @memory, step.merged)
     invariant @has_merged_no_written_page(old self)
@@ -431,6 +443,11 @@ pub spec fn Host.is_after_write(self, before: Host, id: GuestId, start: Int, byt
         @byte(id, address) == before.byte(id, address)
       }
     }
+}
+
+// Where the latest step stopped, before any return to the start.
+spec fn Host.end_of(self, step: Step) -> Cursor {
+  if step.finished_pass { Cursor { slot: @memory.guests.size } } else { @cursor }
 }
 
 spec fn Cursor.is_before(self, slot: Int, number: Int) -> Bool {

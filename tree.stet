@@ -5,6 +5,8 @@
 
 part proofs/tree, proofs/balance
 
+import cost
+
 // The caller numbers the nodes, from 0 up to the size that it gave `grow_to`.
 pub type NodeId = u32
 
@@ -71,12 +73,14 @@ pub fn Tree.seek(self, start: Spot, checksum: u64) -> Spot {
   claim if @node_at(result) is some(found) { @checksum_of(found) == checksum }
   claim never panics
   claim terminates
+  claim cost.steps() <= @levels_at(start) - @levels_at(result) + 1
 
   proof is_short(self, no_node, @held_by(start))
   var spot = start, id = @link(start)
   while id != no_node {
     invariant @narrows(start, spot, checksum) and id == @held_by(spot)
     invariant @levels_at(spot) <= @levels_at(start)
+    invariant cost.steps() <= @levels_at(start) - @levels_at(spot)
     decreases @high(spot) - @low(spot)
 
     node = @nodes[id]
@@ -95,6 +99,7 @@ pub fn Tree.insert(edit self, spot: Spot, id: NodeId, checksum: u64) {
   claim @is_valid() and @has_inserted(old self, spot, id, checksum)
   claim never panics
   claim terminates
+  claim cost.steps() <= max_height + 3
 
   @add_leaf(spot, id, checksum)
   @rebalance_from(spot.parent)
@@ -105,6 +110,7 @@ fn Tree.add_leaf(edit self, spot: Spot, id: NodeId, checksum: u64) {
   claim @is_linked() and @has_inserted(old self, spot, id, checksum)
   claim @is_balanced_except(spot.parent)
   claim never panics
+  claim cost.steps() <= 0
 
   proof gap_has_one_spot(self, spot)
   @layout = proof_only(@layout.with_leaf(id, @low(spot)))
@@ -227,13 +233,16 @@ fn Tree.rebalance_from(edit self, start: NodeId) {
   claim @is_valid() and @has_order_of(old self) and @room() == (old self).room()
   claim never panics
   claim terminates
+  claim cost.steps() <= max_height + 3
 
   var id = start
   while id != no_node {
     invariant @is_linked() and @is_balanced_except(id)
     invariant @has_order_of(old self) and @room() == (old self).room()
+    invariant cost.steps() <= if id == no_node { max_height + 3 } else { @levels(id) }
     decreases if id == no_node { 0 } else { @size() + 1 - @span(id).size() }
 
+    proof sides_are_short(self, id, id)
     height_before = @nodes[id].height
     top = @balance(id)
     if @nodes[top].height == height_before { return }
@@ -250,6 +259,8 @@ fn Tree.balance(edit self, id: NodeId) -> NodeId {
     if @levels(result) == (old self).levels(id) { no_node } else { @parent(result) }
   )
   claim never panics
+  claim cost.steps() <= 0
+  claim @parent(result) == no_node or @levels(@parent(result)) > (old self).levels(id)
 
   proof neighbors_are_linked(self, id)
   proof sides_are_short(self, id, id)
