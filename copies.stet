@@ -149,6 +149,7 @@ pub fn Copies.add(edit self, spot: Spot, take bytes: PageBytes, checksum: u64) {
 
   claim (old self).user_count(added) == 0 and @user_count(added) == 1
   claim @contents(added) == (old bytes).value and @count == old @count + 1
+  claim @checksum_of(added) == checksum
   claim every other: CopyId { other == added or @is_as_in(old self, other) }
   claim @total_users() == (old self).total_users() + 1 and @room() == (old self).room()
   claim never panics
@@ -166,6 +167,7 @@ pub fn Copies.join(edit self, id: CopyId) {
   proved require id < @room() and @total_users() < @room()
   claim @user_count(id) == (old self).user_count(id) + 1
   claim @contents(id) == (old self).contents(id) and @count == old @count
+  claim @checksum_of(id) == (old self).checksum_of(id)
   claim every other: CopyId { other == id or @is_as_in(old self, other) }
   claim @total_users() == (old self).total_users() + 1 and @room() == (old self).room()
   claim never panics
@@ -244,12 +246,15 @@ pub spec fn Copies.is_place_for(self, spot: Spot, bytes: [u8], checksum: u64) ->
 }
 
 pub spec fn Copies.is_as_in(self, before: Copies, id: CopyId) -> Bool {
-  @user_count(id) == before.user_count(id) and @contents(id) == before.contents(id)
+  @user_count(id) == before.user_count(id)
+    and @contents(id) == before.contents(id)
+    and (@user_count(id) == 0 or @checksum_of(id) == before.checksum_of(id))
 }
 
 pub spec fn Copies.has_lost_a_user(self, before: Copies, id: CopyId) -> Bool {
   @user_count(id) == before.user_count(id) - 1
     and (@user_count(id) == 0 or @contents(id) == before.contents(id))
+    and (@user_count(id) == 0 or @checksum_of(id) == before.checksum_of(id))
     and @total_users() == before.total_users() - 1
     and @room() == before.room()
     and @count == before.count - Int(@user_count(id) == 0)

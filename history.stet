@@ -40,3 +40,10 @@ pub fn History.note_checksum(edit self, checksum: u64) {
   @checksum = checksum
   @is_written = false
 }
+
+// The most visits that it takes for the page to be searched for, if it isn't written again.
+pub spec fn History.visits_left(self) -> Int {
+  claim 1 <= result <= 2 * max_rest + 2
+
+  @rest + (if @is_written { 1 + @next_rest } else { 0 }) + 1
+}

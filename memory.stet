@@ -35,6 +35,11 @@ pub type Memory {
   claim @page_count == @guests.sum(guest => guest.pages.size)
   claim @page_count - (@merges - @merges_undone - @merges_dropped)
     == own_pages(@guests) + @copies.count
+  // No checksum that a search relies on is out of date.
+  claim page.has_true_checksums(@copies)
+  claim every guest in @guests {
+    every held in guest.pages { held.has_true_checksum() }
+  }
   // There's room for each page to become a copy.
   claim own_pages(@guests) + @copies.total_users() == @page_count <= @copies.room()
 
@@ -92,6 +97,7 @@ fn Memory.drop_last_page(edit self, slot: Size) {
   claim never panics
   claim terminates
 
+  prove @guests[slot].pages[@guests[slot].pages.size - 1].is_counted_in(@copies)
   last = @guests[slot].pages.pop() else panic("the guest has a page")
   if last.is_merged(@copies) { @merges_dropped += 1 }
   if last is :settled(id) { _ = @copies.release(id) }
@@ -112,6 +118,7 @@ pub fn Memory.set_sharing(edit self, slot: Size, sharing: Sharing) {
       invariant @has_guests_of(old self) and @has_contents_of(old self)
       invariant @counts_losses_as_dropped(old self)
       invariant every s: Int { @keeps_writes_marked(old self, s) }
+      invariant every s: Int { s == slot or @keeps_progress(old self, s) }
       invariant every done in 0..number { @guests[slot].pages[done] is :own(_) }
 
       @separate(slot, number)
@@ -179,6 +186,9 @@ pub fn Memory.visit(edit self, slot: Size, number: Size, budget: Int) -> Visit {
   claim if (old self).is_written(slot, number) { @guests[slot].pages[number] is :own(_) }
   claim @keeps_other_pages(old self, slot, number)
   claim page.look_cost <= result.work <= min(budget, page.max_search_cost)
+  claim result.outcome is :over_budget
+    or @visits_left(slot, number) <= max((old self).visits_left(slot, number) - 1, 0)
+  claim @visits_left(slot, number) <= (old self).visits_left(slot, number)
   claim if budget >= page.max_search_cost { result.outcome is not :over_budget }
   claim @has_merged(old self, Int(result.outcome is :merged))
   claim never panics except [counter.is_full]
@@ -263,6 +273,16 @@ pub spec fn Memory.is_written(self, slot: Int, number: Int) -> Bool {
   @has_page(slot, number) and @guests[slot].pages[number].is_written()
 }
 
+pub spec fn Memory.visits_left(self, slot: Int, number: Int) -> Int {
+  if @has_page(slot, number) { @guests[slot].pages[number].visits_left() } else { 0 }
+}
+
+pub spec fn Memory.keeps_progress(self, before: Memory, slot: Int) -> Bool {
+  every number: Int {
+    @visits_left(slot, number) == before.visits_left(slot, number)
+  }
+}
+
 pub spec fn Memory.keeps_writes_marked(self, before: Memory, slot: Int) -> Bool {
   every number: Int {
     not before.is_written(slot, number) or @is_written(slot, number)
@@ -296,7 +316,9 @@ pub spec fn Memory.keeps_guest_memory(self, before: Memory, slot: Int) -> Bool {
 pub spec fn Memory.keeps_other_guests(self, before: Memory, slot: Int) -> Bool {
   every other, guest in before.guests {
     other == slot
-      or (@keeps_guest_memory(before, other) and @guests[other].sharing == guest.sharing)
+      or (@keeps_guest_memory(before, other)
+        and @guests[other].sharing == guest.sharing
+        and @keeps_progress(before, other))
   }
 }
 

@@ -45,7 +45,9 @@ pub fn Page.bytes(self, copies: Copies) -> [u8] {
 }
 
 pub fn Page.is_merged(self, copies: Copies) -> Bool {
+  proved require @is_counted_in(copies)
   claim result == @has_twin(copies)
+  claim never panics
 
   self is :settled(id) and copies.users(id) > 1
 }
@@ -55,6 +57,8 @@ pub fn Page.separate(edit self, edit copies: Copies) {
   proved require @is_counted_in(copies)
   claim self is :own(_) and @contents(copies) == (old self).contents(old copies)
   claim if (old self).is_written() { @is_written() }
+  claim @is_written() or identical(self, old self)
+  claim if has_true_checksums(old copies) { has_true_checksums(copies) }
   claim others_are_untouched(old self, old copies, self, copies)
   claim memory(self, copies) == memory(old self, old copies) + Int((old self).has_twin(old copies))
   claim never panics
@@ -71,6 +75,7 @@ pub fn Page.write(edit self, edit copies: Copies, offset: Size, bytes: [u8]) {
   spec before = (old self).contents(old copies)
 
   claim @is_written()
+  claim if has_true_checksums(old copies) { has_true_checksums(copies) }
   claim every at in 0..page_size {
     @contents(copies)[at]
       == if offset <= at < offset + bytes.size { bytes[at - offset] } else { before[at] }
@@ -95,6 +100,16 @@ pub fn Page.visit(edit self, edit copies: Copies, budget: Int) -> Visit {
   claim @contents(copies) == (old self).contents(old copies)
   claim if (old self).is_written() { self is :own(_) }
   claim look_cost <= result.work <= min(budget, max_search_cost)
+  claim if result.outcome is :over_budget {
+    identical(self, old self)
+  } else {
+    @visits_left() <= max((old self).visits_left() - 1, 0)
+  }
+
+  claim if (old self).has_true_checksum() and has_true_checksums(old copies) {
+    @has_true_checksum() and has_true_checksums(copies)
+  }
+
   claim if budget >= max_search_cost { result.outcome is not :over_budget }
   claim others_are_untouched(old self, old copies, self, copies)
   claim memory(self, copies) == memory(old self, old copies) - Int(result.outcome is :merged)
@@ -165,6 +180,28 @@ pub spec fn Page.has_twin(self, copies: Copies) -> Bool {
 
 // Whether it's new, or was written since the scanner last read it.
 pub spec fn Page.is_written(self) -> Bool { self is :own(own) and own.history.is_written }
+
+// The most visits that it takes for the page to settle, if it isn't written again.
+pub spec fn Page.visits_left(self) -> Int {
+  if self is :own(own) { own.history.visits_left() } else { 0 }
+}
+
+// Twins only find each other if the checksums that were kept for them are those of their bytes.
+pub spec fn Page.has_true_checksum(self) -> Bool {
+  :own(own) = self else return true
+  own.history.is_written or own.history.checksum == true_checksum(own.bytes.value)
+}
+
+pub spec fn has_true_checksums(copies: Copies) -> Bool {
+  every id: CopyId {
+    if copies.user_count(id) > 0 { copies.checksum_of(id) == true_checksum(copies.contents(id)) }
+  }
+}
+
+spec fn true_checksum(bytes: [u8]) -> u64 {
+  opaque
+  xxh.xxh64_spec(bytes, 0)
+}
 
 // The pages of memory that this page and all the copies hold between them.
 pub spec fn memory(page: Page, copies: Copies) -> Int { Int(page is :own(_)) + copies.count }

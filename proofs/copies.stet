@@ -22,3 +22,11 @@ proof fn comparison_narrows(copies: Copies, spot: Spot, id: CopyId, side: Side, 
     }
   }
 }
+
+pub proof fn no_two_are_alike(copies: Copies, a: CopyId, b: CopyId) {
+  require copies.user_count(a) > 0, copies.user_count(b) > 0
+  require copies.contents(a) == copies.contents(b), copies.checksum_of(a) == copies.checksum_of(b)
+  claim a == b
+
+  prove copies.tree.has(a) and copies.tree.has(b)
+}

@@ -29,3 +29,14 @@ proof fn others_in_host(guests: [Guest], slot: Int, id: CopyId) {
     s != slot and any held in guest.pages { held.points_at(id) }
   }
 }
+
+pub proof fn settled_twins_share(memory: Memory, slot: Int, number: Int, s: Int, n: Int) {
+  require memory.has_page(slot, number), memory.has_page(s, n), not (s == slot and n == number)
+  require memory.visits_left(slot, number) == 0, memory.visits_left(s, n) == 0
+  require memory.contents(slot, number) == memory.contents(s, n)
+  claim memory.shares_copy(slot, number, s, n)
+
+  if memory.guests[slot].pages[number] is :settled(a) and memory.guests[s].pages[n] is :settled(b) {
+    copies.no_two_are_alike(memory.copies, a, b)
+  }
+}
