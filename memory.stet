@@ -109,7 +109,10 @@ pub fn Memory.set_sharing(edit self, slot: Size, sharing: Sharing) {
   claim @guests.size == old @guests.size and @keeps_other_guests(old self, slot)
   claim @guests[slot].sharing == sharing and @keeps_guest_memory(old self, slot)
   claim @counts_losses_as_dropped(old self)
-  claim if sharing is :allowed { @saved_pages() == (old self).saved_pages() }
+  claim if sharing is :allowed {
+    @saved_pages() == (old self).saved_pages() and @keeps_progress(old self, slot)
+  }
+
   claim never panics
   claim terminates
 

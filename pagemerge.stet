@@ -89,6 +89,8 @@ pub unique type Host {
   next_serial: Size = 0,
   cursor: Cursor = Cursor {},
 }
+  // Nothing that a guest does can send the scanner back, and so keep it from the pages ahead.
+  claim every pub method except [scan] { @cursor == old @cursor }
   claim @cursor.slot <= @memory.guests.size
   // No serial is given out twice, so a removed guest's id stays dead.
   claim every guest in @memory.guests {
@@ -150,7 +152,11 @@ pub fn Host.set_sharing(edit self, id: GuestId, sharing: Sharing) fails Problem 
   claim @keeps_bytes(old self, id) and @memory.keeps_writes_marked(old @memory, id.slot)
   claim every other: GuestId { other == id or @keeps(old self, other) }
   claim @memory.counts_losses_as_dropped(old @memory)
-  claim if sharing is :allowed { @memory.saved_pages() == (old @memory).saved_pages() }
+  claim if sharing is :allowed {
+    @memory.saved_pages() == (old @memory).saved_pages()
+      and @memory.keeps_progress(old @memory, id.slot)
+  }
+
   claim never panics
   claim terminates
 
@@ -199,6 +205,9 @@ pub fn Host.write(edit self, id: GuestId, address: Int, bytes: [u8]) fails Probl
   claim every other: GuestId { other == id or @keeps(old self, other) }
   claim @memory.counts_losses_as_undone(old @memory)
 
+  // It puts off the merge of no page but those that it writes to.
+  claim @keeps_progress_outside(old self, id, address, bytes.size)
+
   // A write inside one page undoes a merge just if that page had a twin.
   claim if succeeds and 0 < bytes.size <= page_size - address % page_size {
     @memory.merges_undone == old @memory.merges_undone + Int((old self).has_twin(id, address))
@@ -214,6 +223,7 @@ pub fn Host.write(edit self, id: GuestId, address: Int, bytes: [u8]) fails Probl
   while done < bytes.size {
     invariant 0 <= done <= bytes.size and @is_after_write(old self, id, address, bytes[..done])
     invariant @memory.counts_losses_as_undone(old @memory)
+    invariant @keeps_progress_outside(old self, id, address, bytes.size)
     invariant if done == 0 {
       identical(self, old self)
     } else if bytes.size <= page_size - address % page_size {
@@ -252,7 +262,7 @@ pub fn Host.is_merged(self, id: GuestId, address: Int) -> Bool fails Problem {
 pub fn Host.scan(edit self, budget: Budget = default_budget) -> Step {
   // No guest reads different bytes because of a merge.
   claim every id: GuestId { @keeps_bytes(old self, id) }
-  claim @memory.has_guests_of(old @memory)
+  claim @memory.has_guests_of(old @memory) and @memory.has_contents_of(old @memory)
 
   // A page that was written since its last visit still has its own bytes.
   claim @has_merged_no_written_page(old self)
@@ -262,6 +272,19 @@ pub fn Host.scan(edit self, budget: Budget = default_budget) -> Step {
 
   // Each merge that it reports frees a page, and is added to the total.
   claim @memory.has_merged(old @memory, result.merged)
+
+  // Every pass brings each page that may be shared closer to settling, and every step brings the
+  // end of its pass closer. proved.stet goes on to show that twins merge.
+  claim every id: GuestId {
+    every address: Int {
+      if @allows_sharing(id) and result.gave_up == 0 {
+        @passes_left(id, address)
+          <= max((old self).passes_left(id, address) - Int(result.finished_pass), 0)
+      }
+    }
+  }
+
+  claim result.finished_pass or @left_in_pass() < (old self).left_in_pass()
 
   // A step keeps to its budget, and always gets somewhere.
   claim result.work <= budget
@@ -299,6 +322,9 @@ pub fn Host.scan(edit self, budget: Budget = default_budget) -> Step {
     }
 
     invariant @keeps_writes_marked_outside(old self, @cursor)
+    invariant step.gave_up > 0 or @has_skipped_no_page(old self)
+    invariant step.work == 0
+      or @cursor.position(old @memory.guests) > (old @cursor).position(old @memory.guests)
 
     // Even with no limit on its budget, a step is too short for its counts to overflow.
     invariant step.merged + step.changing + step.gave_up
@@ -418,17 +444,45 @@ pub spec fn Host.shares_copy(self, id: GuestId, address: Int, other: GuestId, at
     and @memory.shares_copy(id.slot, address / page_size, other.slot, at / page_size)
 }
 
+// The most passes that can end before this page has settled, if it's left alone and may be shared.
+pub spec fn Host.passes_left(self, id: GuestId, address: Int) -> Int {
+  claim 0 <= result <= 19
+
+  if @has_range(id, address, 1) { @page_passes_left(id.slot, address / page_size) } else { 0 }
+}
+
+// The pages and guests that the scanner has yet to move past in this pass.
+pub spec fn Host.left_in_pass(self) -> Int {
+  @memory.guests.size + @memory.page_count - @cursor.position(@memory.guests)
+}
+
+pub spec fn Host.page_at(self, id: GuestId, address: Int) -> [u8] {
+  if @has_range(id, address, 1) { @memory.contents(id.slot, address / page_size) } else { [] }
+}
+
+// Whether two addresses are in different pages that have equal bytes, and may both be shared.
+pub spec fn Host.are_twins(self, id: GuestId, address: Int, other: GuestId, at: Int) -> Bool {
+  @has_range(id, address, 1)
+    and @has_range(other, at, 1)
+    and @allows_sharing(id)
+    and @allows_sharing(other)
+    and not (id == other and address / page_size == at / page_size)
+    and @page_at(id, address) == @page_at(other, at)
+}
+
 pub spec fn Host.keeps_bytes(self, before: Host, id: GuestId) -> Bool {
   every address: Int { @byte(id, address) == before.byte(id, address) }
 }
 
-// Whether a guest is still there, with the same bytes and permission and no write forgotten.
+// Whether a guest is still there, with the same bytes and permission, no write forgotten and no
+// merge put off.
 pub spec fn Host.keeps(self, before: Host, id: GuestId) -> Bool {
   @has_guest(id) == before.has_guest(id)
     and @keeps_bytes(before, id)
     and @allows_sharing(id) == before.allows_sharing(id)
     and every address: Int {
-      not before.is_written(id, address) or @is_written(id, address)
+      (not before.is_written(id, address) or @is_written(id, address))
+        and @passes_left(id, address) == before.passes_left(id, address)
     }
 }
 
@@ -457,6 +511,37 @@ spec fn Cursor.is_before(self, slot: Int, number: Int) -> Bool {
 spec fn Cursor.pages_passed(self, guests: [memory.Guest]) -> Int {
   guests[..min(@slot, guests.size)].sum(guest => guest.pages.size)
     + if @slot < guests.size { min(@page, guests[@slot].pages.size) } else { 0 }
+}
+
+spec fn Cursor.position(self, guests: [memory.Guest]) -> Int { @slot + @pages_passed(guests) }
+
+// A page that's behind the cursor gets no visit in the pass that's under way.
+spec fn Host.page_passes_left(self, slot: Int, number: Int) -> Int {
+  visits = @memory.visits_left(slot, number)
+  if visits == 0 or @cursor.is_before(slot, number + 1) { visits } else { visits + 1 }
+}
+
+spec fn Host.has_skipped_no_page(self, before: Host) -> Bool {
+  every slot, guest in before.memory.guests {
+    every number: Int {
+      guest.sharing is :refused
+        or @page_passes_left(slot, number) <= before.page_passes_left(slot, number)
+    }
+  }
+}
+
+spec fn Host.keeps_progress_outside(
+  self,
+  before: Host,
+  id: GuestId,
+  start: Int,
+  size: Int,
+) -> Bool {
+  every number: Int {
+    is_in_range = start < (number + 1) * page_size and number * page_size < start + size
+    is_in_range
+      or @memory.visits_left(id.slot, number) == before.memory.visits_left(id.slot, number)
+  }
 }
 
 spec fn Host.has_merged_no_written_page(self, before: Host) -> Bool {

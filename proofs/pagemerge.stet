@@ -29,3 +29,17 @@ proof fn pages_passed_are_few(held: Memory, cursor: Cursor) {
     guest => guest.pages.size,
   )
 }
+
+pub proof fn settled_twins_are_merged(
+  host: Host,
+  id: GuestId,
+  address: Int,
+  other: GuestId,
+  at: Int,
+) {
+  require host.are_twins(id, address, other, at)
+  require host.passes_left(id, address) == 0, host.passes_left(other, at) == 0
+  claim host.shares_copy(id, address, other, at)
+
+  memory.settled_twins_share(host.memory, id.slot, address / page_size, other.slot, at / page_size)
+}

@@ -1,0 +1,40 @@
+// Rules about several calls. Nothing has to run these functions, since they're proved for any Host.
+
+import ./counter
+import ./pagemerge { Budget, GuestId, Host }
+
+// Twins that have stopped changing are merged by the end of the pass under way and 18 more.
+pub fn quiet_twins_merge(
+  edit host: Host,
+  budget: Budget,
+  id: GuestId,
+  address: Int,
+  other: GuestId,
+  at: Int,
+) -> Bool {
+  proved require budget >= 2945 and host.are_twins(id, address, other, at)
+  claim succeeds and result and host.shares_copy(id, address, other, at)
+  claim never panics except [counter.is_full]
+  claim terminates
+
+  var passes_left = 19
+  while passes_left > 0 {
+    invariant host.are_twins(id, address, other, at)
+    invariant max(host.passes_left(id, address), host.passes_left(other, at)) <= passes_left
+    decreases (passes_left, host.left_in_pass())
+
+    if host.scan(budget).finished_pass { passes_left -= 1 }
+  }
+
+  proof pagemerge.settled_twins_are_merged(host, id, address, other, at)
+  host.is_merged(id, address)
+}
+
+// The saving is never negative or more than the guests have, and working it out can't overflow.
+pub fn saving_is_in_range(host: Host) -> Bool {
+  claim result
+  claim never panics
+
+  stats = host.stats()
+  0 <= stats.saved_bytes() <= stats.guest_pages * pagemerge.page_size
+}

@@ -1,0 +1,26 @@
+import ./pagemerge { default_budget, page_size }
+
+// Two equal pages, which were last written just as their longest rest began.
+fn restless_twins() -> (Host, GuestId) {
+  var host = Host.new()
+  guest = host.add_guest(2, :allowed)
+  for pass in 0..13 {
+    for number in 0..2 { host.write(guest, number * page_size, [u8(pass)]) }
+    if pass < 12 { expect host.scan().finished_pass }
+  }
+
+  (host, guest)
+}
+
+test "the slowest twins take all of 18 whole passes" {
+  var (host, guest) = restless_twins()
+  for _ in 0..17 { expect host.scan().finished_pass }
+  expect not host.is_merged(guest, 0)
+  expect host.scan().merged == 1
+}
+
+test "the rules apply to a real host" {
+  var (host, guest) = restless_twins()
+  expect quiet_twins_merge(edit host, default_budget, guest, 0, guest, page_size)
+  expect saving_is_in_range(host)
+}
