@@ -70,7 +70,7 @@ pub fn Tree.seek(self, start: Spot, checksum: u64) -> Spot {
   proved require @is_valid() and @is_sorted() and @has_spot(start)
   claim @narrows(start, result, checksum)
   claim @levels_at(result) <= @levels_at(start) <= max_height
-  claim if @node_at(result) is some(found) { @checksum_of(found) == checksum }
+  claim @is_empty_spot(result) or @checksum_of(@held_by(result)) == checksum
   claim never panics
   claim terminates
   claim cost.steps() <= @levels_at(start) - @levels_at(result) + 1
