@@ -19,6 +19,7 @@ pub fn quiet_twins_merge(
 
   var passes_left = 19
   while passes_left > 0 {
+    // Scanning changes nobody's bytes or permission.
     invariant host.are_twins(id, address, other, at)
     invariant max(host.passes_left(id, address), host.passes_left(other, at)) <= passes_left
     decreases (passes_left, host.left_in_pass())

@@ -141,7 +141,6 @@ pub fn Tree.remove(edit self, id: NodeId) {
     next = @child(next, :left)
   }
 
-  proof ranks_differ(self, id)
   proof ranks_differ(self, next)
   shortened = @splice_out(next)
   @substitute(id, next)
@@ -237,8 +236,8 @@ fn Tree.rebalance_from(edit self, start: NodeId) {
 
   var id = start
   while id != no_node {
+    // One node at most is out of balance, and each turn hands that on to its parent.
     invariant @is_linked() and @is_balanced_except(id)
-    invariant @has_order_of(old self) and @room() == (old self).room()
     invariant cost.steps() <= if id == no_node { max_height + 3 } else { @levels(id) }
     decreases if id == no_node { 0 } else { @size() + 1 - @span(id).size() }
 
@@ -315,7 +314,6 @@ fn Tree.rotate(edit self, id: NodeId, side: Side) -> NodeId {
   prove @fits(@left(lifted)) and @fits(@right(lifted))
   prove @fits(@left(id)) and @fits(@right(id)) and @can_count_levels(id)
   @update_height(id)
-  prove @fits(@left(lifted)) and @fits(@right(lifted)) and @levels_needed(lifted) <= u8.max_value()
   @update_height(lifted)
   proof rotation_keeps_links(old self, self, id, side)
   lifted

@@ -84,8 +84,8 @@ proof fn one_rotation_balances(before: Tree, tree: Tree, id: NodeId, tall: Side)
   neighbors_are_linked(before, child)
   rotation_is_local(before, tree, id, tall)
   prove before.is_balanced_at(child)
-  prove tree.is_balanced_at(id) and tree.is_balanced_at(child) by { cases tall }
-  prove -1 <= tree.levels(child) - before.levels(id) <= 1 by { cases tall }
+  prove tree.is_balanced_at(id) and tree.is_balanced_at(child)
+  prove -1 <= tree.levels(child) - before.levels(id) <= 1
 }
 
 proof fn two_rotations_balance(before: Tree, middle: Tree, tree: Tree, id: NodeId, tall: Side) {
@@ -106,10 +106,10 @@ proof fn two_rotations_balance(before: Tree, middle: Tree, tree: Tree, id: NodeI
   rotation_is_local(before, middle, child, tall.other())
   rotation_is_local(middle, tree, id, tall)
   prove before.is_balanced_at(child) and before.is_balanced_at(top)
-  prove middle.is_balanced_at(child) by { cases tall }
-  prove tree.is_balanced_at(id) by { cases tall }
-  prove tree.is_balanced_at(top) by { cases tall }
-  prove -1 <= tree.levels(top) - before.levels(id) <= 1 by { cases tall }
+  prove middle.is_balanced_at(child)
+  prove tree.is_balanced_at(id)
+  prove tree.is_balanced_at(top)
+  prove -1 <= tree.levels(top) - before.levels(id) <= 1
 }
 
 proof fn rotation_is_local(before: Tree, tree: Tree, id: NodeId, side: Side) {
@@ -123,8 +123,6 @@ proof fn rotation_is_local(before: Tree, tree: Tree, id: NodeId, side: Side) {
     if before.has(other) and other != id and other != lifted and other != before.parent(id) {
       tree.is_balanced_at(other) == before.is_balanced_at(other)
     }
-  } by {
-    prove before.is_linked_at(other) and before.is_linked_at(id)
   }
 }
 
@@ -136,8 +134,6 @@ proof fn only_parent_is_stale(before: Tree, tree: Tree, id: NodeId, top: NodeId)
   claim tree.is_balanced_except(
     if tree.levels(top) == before.levels(id) { no_node } else { tree.parent(top) }
   )
-
-  neighbors_are_linked(before, id)
 }
 
 spec fn fewest_nodes(levels: Int) -> Int {
@@ -167,11 +163,8 @@ proof fn height_needs_nodes(tree: Tree, stale: NodeId, id: NodeId) {
   decreases tree.levels(id)
   claim fewest_nodes(tree.levels(id)) <= tree.span(id).size()
 
-  prove tree.is_linked_at(id) and tree.is_balanced_at(id)
-
   if tree.left(id) != no_node { height_needs_nodes(tree, stale, tree.left(id)) }
   if tree.right(id) != no_node { height_needs_nodes(tree, stale, tree.right(id)) }
-  taller_needs_more(tree.levels(id) - 2, tree.levels(id) - 1)
 }
 
 proof fn is_short(tree: Tree, stale: NodeId, id: NodeId) {
@@ -181,6 +174,8 @@ proof fn is_short(tree: Tree, stale: NodeId, id: NodeId) {
   if tree.levels(id) > max_height {
     height_needs_nodes(tree, stale, id)
     taller_needs_more(max_height + 1, tree.levels(id))
+
+    // One more level would take more nodes than there are ids.
     prove fewest_nodes(max_height + 1) > no_node
   }
 }
@@ -190,7 +185,6 @@ proof fn sides_are_short(tree: Tree, stale: NodeId, id: NodeId) {
   require tree.span(id).size() <= tree.span(stale).size()
   claim tree.levels_needed(id) <= max_height + 1
 
-  neighbors_are_linked(tree, id)
   is_short(tree, stale, tree.left(id))
   is_short(tree, stale, tree.right(id))
 }

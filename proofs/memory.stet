@@ -8,16 +8,7 @@ pub proof fn twin_is_another_page(memory: Memory, slot: Int, number: Int) {
   }
 
   pages = memory.guests[slot].pages
-  if pages[number] is :settled(id) {
-    others_in_guest(pages, number, id)
-    others_in_host(memory.guests, slot, id)
-  }
-}
-
-proof fn others_in_guest(pages: [Page], number: Int, id: CopyId) {
-  require 0 <= number < pages.size, pages[number].points_at(id)
-  claim (pages.count(held => held.points_at(id)) > 1)
-    == any n, held in pages { n != number and held.points_at(id) }
+  if pages[number] is :settled(id) { others_in_host(memory.guests, slot, id) }
 }
 
 proof fn others_in_host(guests: [Guest], slot: Int, id: CopyId) {

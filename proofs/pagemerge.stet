@@ -22,12 +22,6 @@ proof fn pages_passed_are_few(held: Memory, cursor: Cursor) {
   claim cursor.pages_passed(held.guests)
     <= Cursor { slot: cursor.slot + 1 }.pages_passed(held.guests)
     <= max_pages
-
-  sum_join(
-    held.guests[..cursor.slot + 1],
-    held.guests[cursor.slot + 1..],
-    guest => guest.pages.size,
-  )
 }
 
 pub proof fn settled_twins_are_merged(

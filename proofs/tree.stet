@@ -195,12 +195,11 @@ proof fn rotation_keeps_links(before: Tree, tree: Tree, id: NodeId, side: Side) 
 
   neighbors_are_linked(before, id)
   neighbors_are_linked(before, lifted)
-  prove tree.is_linked_at(id) and tree.is_linked_at(lifted) by { cases side }
+  prove tree.is_linked_at(id) and tree.is_linked_at(lifted)
   prove every other: NodeId {
     if tree.has(other) { tree.is_linked_at(other) }
   } by {
     prove before.is_linked_at(other)
-    cases side
   }
 }
 
@@ -209,17 +208,9 @@ proof fn two_are_nested(tree: Tree, a: NodeId, b: NodeId) {
   decreases 2 * tree.size() - tree.span(a).size() - tree.span(b).size()
   claim tree.are_nested(a, b)
 
-  prove tree.is_linked_at(a) and tree.is_linked_at(b)
+  if a != tree.root { two_are_nested(tree, tree.parent(a), b) }
 
-  if a != tree.root {
-    prove tree.is_linked_at(tree.parent(a))
-    two_are_nested(tree, tree.parent(a), b)
-  }
-
-  if b != tree.root {
-    prove tree.is_linked_at(tree.parent(b))
-    two_are_nested(tree, a, tree.parent(b))
-  }
+  if b != tree.root { two_are_nested(tree, a, tree.parent(b)) }
 
   if a != tree.root and b != tree.root { two_are_nested(tree, tree.parent(a), tree.parent(b)) }
 }
