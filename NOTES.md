@@ -17,6 +17,9 @@
 5. A scan step never does more work than its budget.
 6. Twins that have stopped changing do get merged.
 7. The memory that's reported as saved really is saved, and every merge that's undone is counted.
+8. Every call ends, and none panics, since that would take every guest down.
+9. A call that fails changes nothing.
+10. A removed guest's id never names a guest again.
 
 ## Other rules
 - A step also ends when its pass does, so guests can run between any two visits to a page.
@@ -34,4 +37,6 @@
   tree doesn't shrink when a guest is removed.
 - A guest's pages are all allocated when it's added. A host has at most 2^32 - 1 pages (16 TiB), and
   running out of real memory ends the program.
+- A Host can make 2^56 merges and add 2^56 guests in its life, and panics on the next. At one in each
+  microsecond, that takes over 2,000 years.
 - A guest's id is only meant for the Host that gave it out.

@@ -63,21 +63,41 @@ your own machine, run `stet build bench/main.stet -o tmp/bench && tmp/bench 64`,
 in each guest.
 
 ## What's proved
-These hold for every call that returns.
-- A guest reads exactly what it last wrote. No scan, and nothing that another guest does, changes
+- **Every call on a Host ends, and none panics,** unless a total passes 2^56 merges or guests added.
+  Running out of real memory isn't covered.
+- **A guest reads exactly what it last wrote.** No scan, and nothing that another guest does, changes
   that. So pages merge only if all of their bytes are equal, whatever their checksums are.
-- A guest that refuses sharing holds all of its own bytes, and no other page points at them.
-- A written page stays marked as written until a scan step reaches it, and that step doesn't merge it.
-- The work that a step reports is within its budget. Every step moves the scanner on, and none
-  allocates.
-- The pages reported as saved are the guests' pages less the pages really held. They equal the
-  merges made, less those undone or dropped.
+- **A guest that refuses sharing holds all of its own bytes,** and no other page points at them.
+- **A written page isn't merged by the step that next reaches it.** It stays marked until then.
+- **Twins that have stopped changing do get merged.** From any state, steps with a budget of 2945 or
+  more merge two equal pages whose guests allow it, by the end of the pass under way and 18 more
+  (proved.stet). That's proved of steps with no other calls between them. It's proved separately that
+  no other call moves the scanner or sets a page back, unless it writes to that page, removes its
+  guest or withdraws that guest's permission. Adding a guest can make a pass longer.
+- **A step keeps to its budget,** moves the scanner on and doesn't allocate. The work that it reports
+  is exactly 1 for each page that it looked at or guest's slot that it left, and 64 for each checksum,
+  search and comparison that it made. All of its loops and copies come to at most 66 of Stet's steps
+  for each unit, plus one. That goes by Stet's model of cost, and isn't a limit on time.
+- **The tree stays ordered and balanced,** and has at most 45 levels. So a search that finishes never
+  misses a twin, and a step with a budget of 2945 or more, such as the default, never gives up.
+- **`is_merged` says yes just when another page points at the same copy.**
+- **The pages reported as saved are the guests' pages less the pages really held.** A step adds just
+  `Step.merged` to them and to `merges`. Each saved page that a write costs adds one to
+  `merges_undone`, and each that `remove_guest` or `set_sharing` costs adds one to `merges_dropped`.
+  Nothing else changes those three totals.
+- **A call that fails changes nothing,** not even the buffer of a `read`. It fails only if its guest
+  isn't there, its range is outside that guest, or the Host would have too many pages.
+- **A removed guest's id stays dead.** Every later call with it fails, and no new guest gets it.
+
+The claims are at the top of each function in pagemerge.stet, and the lemmas are in proofs/.
 
 ## What's only tested
-- Twins that have stopped changing do get merged, and pages that keep changing are seldom read.
-- The tree stays ordered and balanced. So it's only tested that a step ends, that the work it reports
-  reflects what it did, and that no call panics.
-- Whether an ended merge counts as undone or as dropped, and that a removed guest's id stays dead.
+- With a budget under 2945, that twins merge, and that a step gives up only if checksums collide.
+- That a page which hadn't kept changing merges on its second visit, and that pages which do keep
+  changing are seldom read.
+- The counts `Step.pages` and `Step.changing`, which failure a call gives, and its message.
+- That the scanner never reads a guest that refuses sharing.
 
-The tests compare a Host with plain memory, use pages whose checksums really collide, and run guests
-and a scanner as separate tasks.
+The tests compare a Host with plain memory, use pages whose checksums really collide, search the
+deepest trees that up to 232 such pages can make, and run guests and a scanner as separate tasks.
+The times above were measured by hand.
