@@ -37,6 +37,6 @@
   tree doesn't shrink when a guest is removed.
 - A guest's pages are all allocated when it's added. A host has at most 2^32 - 1 pages (16 TiB), and
   running out of real memory ends the program.
-- A Host can make 2^56 merges and add 2^56 guests in its life, and panics on the next. At one in each
-  microsecond, that takes over 2,000 years.
+- A Host can make 2^56 merges and add 2^56 guests in its life, and panics on the next. At one in
+  each microsecond, that takes over 2,000 years.
 - A guest's id is only meant for the Host that gave it out.

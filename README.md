@@ -65,21 +65,23 @@ in each guest.
 ## What's proved
 - **Every call on a Host ends, and none panics,** unless a total passes 2^56 merges or guests added.
   Running out of real memory isn't covered.
-- **A guest reads exactly what it last wrote.** No scan, and nothing that another guest does, changes
-  that. So pages merge only if all of their bytes are equal, whatever their checksums are.
+- **A guest reads exactly what it last wrote.** No scan, and nothing that another guest does,
+  changes that. So pages merge only if all of their bytes are equal, whatever their checksums are.
 - **A guest that refuses sharing holds all of its own bytes,** and no other page points at them.
 - **A written page isn't merged by the step that next reaches it.** It stays marked until then.
 - **Twins that have stopped changing do get merged.** From any state, steps with a budget of 2945 or
   more merge two equal pages whose guests allow it, by the end of the pass under way and 18 more
-  (proved.stet). That's proved of steps with no other calls between them. It's proved separately that
-  no other call moves the scanner or sets a page back, unless it writes to that page, removes its
-  guest or withdraws that guest's permission. Adding a guest can make a pass longer.
-- **A step keeps to its budget,** moves the scanner on and doesn't allocate. The work that it reports
-  is exactly 1 for each page that it looked at or guest's slot that it left, and 64 for each checksum,
-  search and comparison that it made. All of its loops and copies come to at most 66 of Stet's steps
-  for each unit, plus one. That goes by Stet's model of cost, and isn't a limit on time.
-- **The tree stays ordered and balanced,** and has at most 45 levels. So a search that finishes never
-  misses a twin, and a step with a budget of 2945 or more, such as the default, never gives up.
+  (proved.stet). That's proved of steps with no other calls between them. It's proved separately
+  that no other call moves the scanner or sets a page back, unless it writes to that page, removes
+  its guest or withdraws that guest's permission. Adding a guest can make a pass longer.
+- **A step keeps to its budget,** moves the scanner on and doesn't allocate. The work that it
+  reports is exactly 1 for each page that it looked at or guest's slot that it left, and 64 for each
+  checksum, search and comparison that it made. All of its loops and copies come to at most 66 of
+  Stet's steps for each unit, plus one. That goes by Stet's model of cost, and isn't a limit on
+  time.
+- **The tree stays ordered and balanced,** and has at most 45 levels. So a search that finishes
+  never misses a twin, and a step with a budget of 2945 or more, such as the default, never gives
+  up.
 - **`is_merged` says yes just when another page points at the same copy.**
 - **The pages reported as saved are the guests' pages less the pages really held.** A step adds just
   `Step.merged` to them and to `merges`. Each saved page that a write costs adds one to

@@ -3,6 +3,7 @@
 
 pub fn one_more(total: Size) -> Size {
   claim result == total + 1
+  claim before is_full { total == 1 << 56 }
 
   Size.of(total + 1) else is_full()
 }

@@ -13,6 +13,9 @@ import ./counter
 import ./memory { Memory }
 import ./page
 
+// The one panic that the claims allow can't be used for anything else.
+claim never uses counter.is_full except [counter.one_more]
+
 pub const page_size = copies.page_size
 
 // Pages are numbered in 32 bits, so the guests can have 16 TiB between them.
@@ -102,7 +105,14 @@ pub unique type Host {
     }
   }
 
-pub fn Host.new() -> Host { Host {} }
+pub fn Host.new() -> Host {
+  claim every id: GuestId { not result.has_guest(id) }
+  claim result.memory.merges + result.memory.merges_undone + result.memory.merges_dropped == 0
+  claim never panics
+  claim terminates
+
+  Host {}
+}
 
 // Adds a guest whose memory is all zeros. Each of its pages is allocated at once.
 pub fn Host.add_guest(edit self, page_count: Size, sharing: Sharing) -> GuestId fails Problem {
@@ -298,7 +308,7 @@ pub fn Host.scan(edit self, budget: Budget = default_budget) -> Step {
       + (@end_of(result).slot - old @cursor.slot)
       + 64 * page.costly_calls()
 
-  // No other loop or copy goes unpaid for. Stet counts a comparison of two pages as 4104 steps.
+  // That work bounds all of its loops and copies. Stet allows a comparison up to 4104 steps.
   claim cost.steps() <= 66 * result.work + 1
 
   // This much pays for any search, however many checksums collide.
