@@ -76,9 +76,8 @@ in each guest.
   its guest or withdraws that guest's permission. Adding a guest can make a pass longer.
 - **A step keeps to its budget,** moves the scanner on and doesn't allocate. The work that it
   reports is exactly 1 for each page that it looked at or guest's slot that it left, and 64 for each
-  checksum, search and comparison that it made. All of its loops and copies come to at most 66 of
-  Stet's steps for each unit, plus one. That goes by Stet's model of cost, and isn't a limit on
-  time.
+  checksum, search and comparison that it made. The rest, such as rebalancing the tree, isn't
+  counted, and no limit on time is proved.
 - **The tree stays ordered and balanced,** and has at most 45 levels. So a search that finishes
   never misses a twin, and a step with a budget of 2945 or more, such as the default, never gives
   up.

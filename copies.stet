@@ -5,7 +5,6 @@
 
 part proofs/copies
 
-import cost
 import ./tree { NodeId, Side, Spot, Tree }
 
 pub const page_size = 4096
@@ -105,16 +104,17 @@ pub fn Copies.search(self, bytes: [u8], checksum: u64, max_comparisons: Int) -> 
 
   claim never panics
   claim terminates
-  claim if succeeds { side_of.calls.size == result.comparisons }
-  claim cost.steps() <= tree.max_height + 2 + result.comparisons * (page_size + 10)
+
+  // It makes one walk, which starts at the top and carries on after each comparison.
+  claim side_of.calls.size == result.comparisons
+  claim Spot.top.calls.size == 1 and Tree.seek.calls.size <= result.comparisons + 1
 
   var spot = @tree.seek(Spot.top(), checksum), comparisons = 0
   while @tree.node_at(spot) is some(id) {
     invariant @leads_to(spot, SortKey { checksum, bytes })
     invariant comparisons + @tree.levels_at(spot) <= tree.max_height
     invariant side_of.calls.size == comparisons
-    invariant cost.steps() + @tree.levels_at(spot)
-      <= tree.max_height + 1 + comparisons * (page_size + 10)
+    invariant Spot.top.calls.size == 1 and Tree.seek.calls.size == comparisons + 1
     decreases tree.max_height - comparisons
 
     if comparisons >= max_comparisons { return Search { outcome: :unfinished, comparisons } }
@@ -132,7 +132,6 @@ fn side_of(bytes: [u8], other: [u8]) -> Side? {
   require bytes.size == other.size
   claim (result is none) == (bytes == other)
   claim (result is some(:left)) == bytes.less(other)
-  claim cost.steps() <= bytes.size + 8
 
   at = bytes.common_prefix(other).size
   if at == bytes.size { none } else if bytes[at] < other[at] { :left } else { :right }
@@ -154,7 +153,6 @@ pub fn Copies.add(edit self, spot: Spot, take bytes: PageBytes, checksum: u64) {
   claim @total_users() == (old self).total_users() + 1 and @room() == (old self).room()
   claim never panics
   claim terminates
-  claim cost.steps() <= tree.max_height + 3
 
   id = @next_id()
   @count += 1

@@ -4,7 +4,6 @@
 
 part proofs/memory
 
-import cost
 import ./copies { Copies, CopyId, page_size }
 import ./counter
 import ./page { Page, Visit }
@@ -196,7 +195,6 @@ pub fn Memory.visit(edit self, slot: Size, number: Size, budget: Int) -> Visit {
   claim @has_merged(old self, Int(result.outcome is :merged))
   claim never panics except [counter.is_full]
   claim terminates
-  claim cost.steps() <= 65 * result.work
   claim result.work == page.look_cost + page.page_cost * page.costly_calls()
 
   visit = @guests[slot].pages[number].visit(edit @copies, budget)

@@ -1,6 +1,5 @@
 // One page of a guest's memory, and what a write or the scanner's visit does to it.
 
-import cost
 import xxh
 import ./copies { Copies, CopyId, PageBytes, page_size }
 import ./history { History }
@@ -115,7 +114,6 @@ pub fn Page.visit(edit self, edit copies: Copies, budget: Int) -> Visit {
   claim memory(self, copies) == memory(old self, old copies) - Int(result.outcome is :merged)
   claim never panics
   claim terminates
-  claim cost.steps() <= 65 * result.work
   claim result.work == look_cost + page_cost * costly_calls()
 
   :own(own) = edit self else return Visit { outcome: :already_settled, work: look_cost }

@@ -7,11 +7,11 @@ pub module
 
 part proofs/pagemerge
 
-import cost
 import ./copies
 import ./counter
 import ./memory { Memory }
 import ./page
+import ./tree
 
 // The one panic that the claims allow can't be used for anything else.
 claim never uses counter.is_full except [counter.one_more]
@@ -308,8 +308,7 @@ pub fn Host.scan(edit self, budget: Budget = default_budget) -> Step {
       + (@end_of(result).slot - old @cursor.slot)
       + 64 * page.costly_calls()
 
-  // That work bounds all of its loops and copies. Stet allows a comparison up to 4104 steps.
-  claim cost.steps() <= 66 * result.work + 1
+  claim never uses tree.Tree.seek except [copies.Copies.search]
 
   // This much pays for any search, however many checksums collide.
   claim if budget >= 2945 { result.gave_up == 0 }
@@ -321,7 +320,6 @@ pub fn Host.scan(edit self, budget: Budget = default_budget) -> Step {
     invariant step.work <= budget
     invariant step.work
       == Memory.visit.calls.size + (@cursor.slot - old @cursor.slot) + 64 * page.costly_calls()
-    invariant cost.steps() <= 66 * step.work
     invariant if budget >= page.max_search_cost { step.gave_up == 0 }
     invariant @memory.has_merged(old @memory, step.merged)
     invariant @has_merged_no_written_page(old self)

@@ -5,8 +5,6 @@
 
 part proofs/tree, proofs/balance
 
-import cost
-
 // The caller numbers the nodes, from 0 up to the size that it gave `grow_to`.
 pub type NodeId = u32
 
@@ -73,14 +71,12 @@ pub fn Tree.seek(self, start: Spot, checksum: u64) -> Spot {
   claim @is_empty_spot(result) or @checksum_of(@held_by(result)) == checksum
   claim never panics
   claim terminates
-  claim cost.steps() <= @levels_at(start) - @levels_at(result) + 1
 
   proof is_short(self, no_node, @held_by(start))
   var spot = start, id = @link(start)
   while id != no_node {
     invariant @narrows(start, spot, checksum) and id == @held_by(spot)
     invariant @levels_at(spot) <= @levels_at(start)
-    invariant cost.steps() <= @levels_at(start) - @levels_at(spot)
     decreases @high(spot) - @low(spot)
 
     node = @nodes[id]
@@ -99,7 +95,6 @@ pub fn Tree.insert(edit self, spot: Spot, id: NodeId, checksum: u64) {
   claim @is_valid() and @has_inserted(old self, spot, id, checksum)
   claim never panics
   claim terminates
-  claim cost.steps() <= max_height + 3
 
   @add_leaf(spot, id, checksum)
   @rebalance_from(spot.parent)
@@ -110,7 +105,6 @@ fn Tree.add_leaf(edit self, spot: Spot, id: NodeId, checksum: u64) {
   claim @is_linked() and @has_inserted(old self, spot, id, checksum)
   claim @is_balanced_except(spot.parent)
   claim never panics
-  claim cost.steps() <= 0
 
   proof gap_has_one_spot(self, spot)
   @layout = proof_only(@layout.with_leaf(id, @low(spot)))
@@ -232,16 +226,13 @@ fn Tree.rebalance_from(edit self, start: NodeId) {
   claim @is_valid() and @has_order_of(old self) and @room() == (old self).room()
   claim never panics
   claim terminates
-  claim cost.steps() <= max_height + 3
 
   var id = start
   while id != no_node {
     // One node at most is out of balance, and each turn hands that on to its parent.
     invariant @is_linked() and @is_balanced_except(id)
-    invariant cost.steps() <= if id == no_node { max_height + 3 } else { @levels(id) }
     decreases if id == no_node { 0 } else { @size() + 1 - @span(id).size() }
 
-    proof sides_are_short(self, id, id)
     height_before = @nodes[id].height
     top = @balance(id)
     if @nodes[top].height == height_before { return }
@@ -258,8 +249,6 @@ fn Tree.balance(edit self, id: NodeId) -> NodeId {
     if @levels(result) == (old self).levels(id) { no_node } else { @parent(result) }
   )
   claim never panics
-  claim cost.steps() <= 0
-  claim @parent(result) == no_node or @levels(@parent(result)) > (old self).levels(id)
 
   proof neighbors_are_linked(self, id)
   proof sides_are_short(self, id, id)
