@@ -56,6 +56,15 @@ test "collisions can't break a small budget, or stop the scanner from reaching o
   expect gave_up > 0 and picture(host, bystander) == "AA"
 }
 
+test "one guest's colliding page can't keep the twins of others from merging" {
+  var host = Host.new()
+  hostile = host.add_guest(1, :allowed)
+  host.write(hostile, 0, colliding_page(1))
+  for _ in 0..19 { _ = host.add_guest(4, :allowed) }
+  run_passes(edit host, 19, min_budget)
+  expect host.stats().saved_pages() == 19 * 4 - 1
+}
+
 // An AVL tree with fewer than 2^32 nodes has at most 45 levels, and each may take a comparison.
 test "the default budget pays for the longest search that there can be" {
   var fewest_nodes: List<Int> = [0, 1]
