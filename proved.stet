@@ -3,7 +3,8 @@
 import ./counter
 import ./pagemerge { Budget, GuestId, Host }
 
-// Twins that have stopped changing are merged by the end of the pass under way and 18 more.
+// Twins that have stopped changing are merged by the end of the pass under way and 18 more,
+// whatever the budget is and whatever the other pages hold.
 pub fn quiet_twins_merge(
   edit host: Host,
   budget: Budget,
@@ -12,7 +13,7 @@ pub fn quiet_twins_merge(
   other: GuestId,
   at: Int,
 ) -> Bool {
-  proved require budget >= 2945 and host.are_twins(id, address, other, at)
+  proved require host.are_twins(id, address, other, at)
   claim succeeds and result and host.shares_copy(id, address, other, at)
   claim never panics except [counter.is_full]
   claim terminates

@@ -136,15 +136,19 @@ fn World.check(self) {
 }
 
 // Once the writes stop, every twin that's allowed to merge does so within 18 whole passes.
-fn World.check_that_it_settles(edit self) {
-  for _ in 0..19 { @act(:finish_pass) }
+fn World.check_that_it_settles(edit self, budget: Int) {
+  for _ in 0..19 {
+    while not @scan(budget) {}
+    @check()
+  }
+
   expect @saved_pages() == duplicates(@pages_where((guest, _) => guest.sharing is :allowed))
 }
 
-test "a host agrees with plain memory" (actions: List<Action>) {
+test "a host agrees with plain memory" (actions: List<Action>, extra_budget: u8) {
   var world = World.new()
   for action in actions { world.act(action) }
-  world.check_that_it_settles()
+  world.check_that_it_settles(min_budget + Int(extra_budget))
 }
 
 // Generated lists are short, and seldom scan enough for a page to be merged many times over.
@@ -164,5 +168,5 @@ test "a host agrees with plain memory over a long run" {
   }
 
   expect world.undone > 20
-  world.check_that_it_settles()
+  world.check_that_it_settles(each(min_budget, default_budget))
 }
