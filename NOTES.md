@@ -15,7 +15,8 @@
 3. My pages are shared only while I allow it, and only with a guest that allows it too.
 4. A page that changed since its last visit isn't merged on this one.
 5. A scan step never does more work than its budget.
-6. Twins that have stopped changing do get merged.
+6. Twins that have stopped changing do get merged, whatever the budget is and whatever other guests
+   hold.
 7. The memory that's reported as saved really is saved, and every merge that's undone is counted.
 8. Every call ends, and none panics, since that would take every guest down.
 9. A call that fails changes nothing.
@@ -27,9 +28,9 @@
 - A guest's pages can merge with each other, if it allows sharing.
 - Once a page stops changing, it's ready to merge within 18 whole passes, or within 2 if it hadn't
   kept changing.
-- If different pages share a checksum, a search can cost more than a small budget. The page is then
-  passed over and counted in `gave_up`, so that it can't hold up the rest. A budget of 2945 or more,
-  such as the default, pays for any search.
+- If different pages share a checksum, a search can cost more than a small budget. The next step
+  then carries on with it, so a step may move past no page. The search starts again if a copy was
+  freed in between. A budget of 2945 or more, such as the default, pays for any search.
 - A write counts as undoing a merge only if the page still had a twin. Merges that end because a
   guest is removed or refuses sharing are counted apart, as `merges_dropped`.
 - A write of no bytes changes and separates nothing.

@@ -55,7 +55,8 @@ frees its own memory, or else becomes a copy that later twins can join. A write 
 again, and copies it only if others still use it.
 
 The budget is in units of work. Looking at a page costs 1, and a checksum, a walk down the tree and
-a comparison of two pages cost 64 each. The default is 4096, and the least is 129.
+a comparison of two pages cost 64 each. The default is 4096, and the least is 129. If checksums
+collide and a search runs out of budget, the next step carries on with it.
 
 With twenty guests of 512 MiB on one server core, a checksum took about 0.7 µs, a search and merge
 1.8 µs, a look at a settled page 7 ns, and a step with the default budget 30 to 65 µs. To measure
@@ -69,18 +70,18 @@ in each guest.
   changes that. So pages merge only if all of their bytes are equal, whatever their checksums are.
 - **A guest that refuses sharing holds all of its own bytes,** and no other page points at them.
 - **A written page isn't merged by the step that next reaches it.** It stays marked until then.
-- **Twins that have stopped changing do get merged.** From any state, steps with a budget of 2945 or
-  more merge two equal pages whose guests allow it, by the end of the pass under way and 18 more
+- **Twins that have stopped changing do get merged.** From any state, and with any budget, steps
+  merge two equal pages whose guests allow it, by the end of the pass under way and 18 more
   (proved.stet). That's proved of steps with no other calls between them. It's proved separately
-  that no other call moves the scanner or sets a page back, unless it writes to that page, removes
-  its guest or withdraws that guest's permission. Adding a guest can make a pass longer.
-- **A step keeps to its budget,** moves the scanner on and doesn't allocate. The work that it
-  reports is exactly 1 for each page that it looked at or guest's slot that it left, and 64 for each
-  checksum, search and comparison that it made. The rest, such as rebalancing the tree, isn't
-  counted, and no limit on time is proved.
-- **The tree stays ordered and balanced,** and has at most 45 levels. So a search that finishes
-  never misses a twin, and a step with a budget of 2945 or more, such as the default, never gives
-  up.
+  that no other call moves the scanner or costs a page another pass, unless it writes to that page,
+  removes its guest or withdraws that guest's permission, and that writes can't keep a pass from
+  ending. Adding a guest can make a pass longer.
+- **A step keeps to its budget,** brings the end of its pass closer and doesn't allocate. The work
+  that it reports is exactly 1 for each page that it looked at or guest's slot that it left, and 64
+  for each checksum, search and comparison that it made. The rest, such as rebalancing the tree,
+  isn't counted, and no limit on time is proved.
+- **The tree stays ordered and balanced,** and has at most 45 levels. So a search never misses a
+  twin, and a step with a budget of 2945 or more, such as the default, always moves the scanner on.
 - **`is_merged` says yes just when another page points at the same copy.**
 - **The pages reported as saved are the guests' pages less the pages really held.** A step adds just
   `Step.merged` to them and to `merges`. Each saved page that a write costs adds one to
@@ -93,7 +94,8 @@ in each guest.
 The claims are at the top of each function in pagemerge.stet, and the lemmas are in proofs/.
 
 ## What's only tested
-- With a budget under 2945, that twins merge, and that a step gives up only if checksums collide.
+- That adding or removing a guest, or changing its permission, doesn't restart a search that's under
+  way, unless it frees a copy.
 - That a page which hadn't kept changing merges on its second visit, and that pages which do keep
   changing are seldom read.
 - The counts `Step.pages` and `Step.changing`, which failure a call gives, and its message.

@@ -45,7 +45,7 @@ pub type Copies {
     }
   }
 
-pub type Outcome = twin(CopyId) | no_twin(Spot) | unfinished
+pub type Outcome = twin(CopyId) | no_twin(Spot) | unfinished(Spot)
 
 pub data Search { outcome: Outcome, comparisons: Size }
 
@@ -59,6 +59,7 @@ pub fn Copies.new() -> Copies {
 pub fn Copies.grow_to(edit self, size: u32) {
   claim @count == old @count and every id: CopyId { @is_as_in(old self, id) }
   claim @total_users() == (old self).total_users() and @room() == max(size, (old self).room())
+  claim @keeps_spots(old self)
   claim never panics
 
   for id in @slots.size..size {
@@ -86,14 +87,26 @@ pub fn Copies.users(self, id: CopyId) -> Size {
 
 pub fn Copies.checksum(self, id: CopyId) -> u64 { @tree.checksum(id) }
 
-// Looks for a copy of `bytes`, and gives up if that takes more than `max_comparisons` comparisons
-// of whole pages. It only takes more than one if different pages have the same checksum.
-pub fn Copies.search(self, bytes: [u8], checksum: u64, max_comparisons: Int) -> Search {
+// Looks for a copy of `bytes`, with at most `max_comparisons` comparisons of whole pages. It only
+// needs more than one if different pages have the same checksum. If it runs out of them, it returns
+// the `start` from which to carry on.
+pub fn Copies.search(
+  self,
+  bytes: [u8],
+  checksum: u64,
+  max_comparisons: Int,
+  start: Spot = Spot.top(),
+) -> Search {
   require bytes.size == page_size, max_comparisons >= 0
+  proved require @can_search_from(start, bytes, checksum)
   claim if result.outcome is :twin(id) { @contents(id) == bytes and @user_count(id) > 0 }
   claim if result.outcome is :no_twin(spot) { @is_place_for(spot, bytes, checksum) }
   claim result.comparisons <= min(max_comparisons, tree.max_height)
-  claim if result.outcome is :unfinished { result.comparisons == max_comparisons < tree.max_height }
+  claim if result.outcome is :unfinished(spot) {
+    result.comparisons == max_comparisons < tree.max_height
+      and @can_search_from(spot, bytes, checksum)
+      and @levels_at(spot) + result.comparisons <= @levels_at(start) <= tree.max_height
+  }
 
   // It never misses a twin.
   claim every id: CopyId {
@@ -105,19 +118,19 @@ pub fn Copies.search(self, bytes: [u8], checksum: u64, max_comparisons: Int) -> 
   claim never panics
   claim terminates
 
-  // It makes one walk, which starts at the top and carries on after each comparison.
+  // It makes one walk, which carries on after each comparison.
   claim side_of.calls.size == result.comparisons
-  claim Spot.top.calls.size == 1 and Tree.seek.calls.size <= result.comparisons + 1
+  claim Spot.top.calls.size == 0 and Tree.seek.calls.size <= result.comparisons + 1
 
-  var spot = @tree.seek(Spot.top(), checksum), comparisons = 0
+  var spot = @tree.seek(start, checksum), comparisons = 0
   while @tree.node_at(spot) is some(id) {
     invariant @leads_to(spot, SortKey { checksum, bytes })
-    invariant comparisons + @tree.levels_at(spot) <= tree.max_height
+    invariant comparisons + @levels_at(spot) <= @levels_at(start) <= tree.max_height
     invariant side_of.calls.size == comparisons
-    invariant Spot.top.calls.size == 1 and Tree.seek.calls.size == comparisons + 1
+    invariant Spot.top.calls.size == 0 and Tree.seek.calls.size == comparisons + 1
     decreases tree.max_height - comparisons
 
-    if comparisons >= max_comparisons { return Search { outcome: :unfinished, comparisons } }
+    if comparisons >= max_comparisons { return Search { outcome: :unfinished(spot), comparisons } }
     comparisons += 1
     side = side_of(bytes, @bytes(id)) else return Search { outcome: :twin(id), comparisons }
     proof comparison_narrows(self, spot, id, side, SortKey { checksum, bytes })
@@ -239,6 +252,17 @@ spec fn Copies.leads_to(self, spot: Spot, key: SortKey) -> Bool {
   }
 }
 
+pub spec fn Copies.can_search_from(self, spot: Spot, bytes: [u8], checksum: u64) -> Bool {
+  @leads_to(spot, SortKey { checksum, bytes })
+}
+
+pub spec fn Copies.levels_at(self, spot: Spot) -> Int { @tree.levels_at(spot) }
+
+// Whether the same copies are in the same places, so that a search can carry on where it stopped.
+pub spec fn Copies.keeps_spots(self, before: Copies) -> Bool {
+  @tree.has_shape_of(before.tree) and every id: CopyId { @contents(id) == before.contents(id) }
+}
+
 pub spec fn Copies.is_place_for(self, spot: Spot, bytes: [u8], checksum: u64) -> Bool {
   @tree.is_empty_spot(spot) and @leads_to(spot, SortKey { checksum, bytes })
 }
@@ -256,5 +280,6 @@ pub spec fn Copies.has_lost_a_user(self, before: Copies, id: CopyId) -> Bool {
     and @total_users() == before.total_users() - 1
     and @room() == before.room()
     and @count == before.count - Int(@user_count(id) == 0)
+    and (@user_count(id) == 0 or @keeps_spots(before))
     and every other: CopyId { other == id or @is_as_in(before, other) }
 }

@@ -29,11 +29,13 @@ test "pages with one checksum are told apart by their bytes" {
   expect copies.search(ending_in(15).value, 42, 99).outcome is :no_twin(_)
 }
 
-test "a search gives up at its limit" {
+test "a search stops at its limit, and can carry on from there" {
   var copies = copies_with_room(15)
   for last in 0..15 { _ = copies.add_new(u8(last), 42) }
   search = copies.search(ending_in(0).value, 42, 3)
-  expect search.outcome is :unfinished and search.comparisons == 3
+  expect search.comparisons == 3
+  expect search.outcome is :unfinished(spot)
+    and copies.search(ending_in(0).value, 42, 1, spot).outcome is :twin(_)
 }
 
 test "a search reads no page that has another checksum" {

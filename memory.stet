@@ -7,12 +7,18 @@ part proofs/memory
 import ./copies { Copies, CopyId, page_size }
 import ./counter
 import ./page { Page, Visit }
+import ./tree { Spot }
 
 // Whether a guest's owner lets its pages be merged, with each other or with those of other guests.
 pub type Sharing = allowed | refused
 
 // A slot whose guest was removed has no serial and no pages.
 pub data Guest { serial: Size?, sharing: Sharing, pages: List<Page> }
+
+// How far down the tree the search for a page's twin had got when its budget ran out. It has to
+// restart when a copy loses its last user, since that reshapes the tree. If every write restarted
+// it, busy guests could keep it from ever ending.
+type PausedSearch { slot: Size, number: Size, spot: Spot }
 
 pub type Memory {
   pub readonly guests: List<Guest> = [],
@@ -21,6 +27,7 @@ pub type Memory {
   pub readonly merges: Size = 0,
   pub readonly merges_undone: Size = 0,
   pub readonly merges_dropped: Size = 0,
+  paused: PausedSearch? = none,
 }
   // A copy knows how many pages point at it, so it's never freed while one does.
   claim every id: CopyId { @copies.user_count(id) == pages_pointing_at(@guests, id) }
@@ -41,6 +48,12 @@ pub type Memory {
   }
   // There's room for each page to become a copy.
   claim own_pages(@guests) + @copies.total_users() == @page_count <= @copies.room()
+  // A search that carries on can't miss a twin, whatever has happened since it was paused.
+  claim if @paused is some(paused) {
+    if paused.slot < @guests.size and paused.number < @guests[paused.slot].pages.size {
+      @guests[paused.slot].pages[paused.number].can_search_from(@copies, paused.spot)
+    }
+  }
 
 pub fn Memory.new() -> Memory {
   claim result.guests.is_empty()
@@ -99,8 +112,14 @@ fn Memory.drop_last_page(edit self, slot: Size) {
   prove @guests[slot].pages[@guests[slot].pages.size - 1].is_counted_in(@copies)
   last = @guests[slot].pages.pop() else panic("the guest has a page")
   if last.is_merged(@copies) { @merges_dropped += 1 }
+  if last.is_last_user(@copies) { @paused = none }
   if last is :settled(id) { _ = @copies.release(id) }
   @page_count -= 1
+  prove every id: CopyId {
+    @copies.user_count(id) == 0 or @copies.contents(id) == (old @copies).contents(id)
+  }
+
+  proof all_are_counted(@guests, @copies)
 }
 
 pub fn Memory.set_sharing(edit self, slot: Size, sharing: Sharing) {
@@ -141,6 +160,7 @@ fn Memory.separate(edit self, slot: Size, number: Size) {
   claim terminates
 
   if @is_merged(slot, number) { @merges_dropped += 1 }
+  if @guests[slot].pages[number].is_last_user(@copies) { @paused = none }
   @guests[slot].pages[number].separate(edit @copies)
 }
 
@@ -174,10 +194,12 @@ pub fn Memory.write(edit self, slot: Size, number: Size, offset: Size, bytes: [u
   claim @keeps_other_pages(old self, slot, number)
   claim @merges == old @merges and @merges_dropped == old @merges_dropped
   claim @merges_undone == old @merges_undone + Int(had_twin)
+  claim @prolongs_no_search(old self)
   claim never panics
   claim terminates
 
   if @is_merged(slot, number) { @merges_undone += 1 }
+  if @guests[slot].pages[number].is_last_user(@copies) { @paused = none }
   @guests[slot].pages[number].write(edit @copies, offset, bytes)
 }
 
@@ -188,16 +210,28 @@ pub fn Memory.visit(edit self, slot: Size, number: Size, budget: Int) -> Visit {
   claim if (old self).is_written(slot, number) { @guests[slot].pages[number] is :own(_) }
   claim @keeps_other_pages(old self, slot, number)
   claim page.look_cost <= result.work <= min(budget, page.max_search_cost)
-  claim result.outcome is :over_budget
+  claim result.outcome is :over_budget | :paused(_)
     or @visits_left(slot, number) <= max((old self).visits_left(slot, number) - 1, 0)
   claim @visits_left(slot, number) <= (old self).visits_left(slot, number)
-  claim if budget >= page.max_search_cost { result.outcome is not :over_budget }
+  claim if budget >= page.search_cost { result.outcome is not :over_budget }
+  claim if budget >= page.max_search_cost { result.outcome is not :paused(_) }
+  claim if result.outcome is :paused(_) {
+    @comparisons_left(slot, number) < (old self).comparisons_left(slot, number)
+  }
+
+  claim @copies.count == old @copies.count + Int(result.outcome is :no_twin)
   claim @has_merged(old self, Int(result.outcome is :merged))
   claim never panics except [counter.is_full]
   claim terminates
   claim result.work == page.look_cost + page.page_cost * page.costly_calls()
 
-  visit = @guests[slot].pages[number].visit(edit @copies, budget)
+  start = match @paused {
+    some(paused) if paused.slot == slot and paused.number == number => paused.spot
+    else => Spot.top()
+  }
+
+  visit = @guests[slot].pages[number].visit(edit @copies, budget, start)
+  @paused = if visit.outcome is :paused(spot) { PausedSearch { slot, number, spot } } else { none }
   if visit.outcome is :merged { @merges = counter.one_more(@merges) }
   visit
 }
@@ -276,6 +310,32 @@ pub spec fn Memory.is_written(self, slot: Int, number: Int) -> Bool {
 
 pub spec fn Memory.visits_left(self, slot: Int, number: Int) -> Int {
   if @has_page(slot, number) { @guests[slot].pages[number].visits_left() } else { 0 }
+}
+
+// The most comparisons that the search for this page's twin can still take, if the scanner stays at
+// it. Each copy can restart it once, by going.
+pub spec fn Memory.comparisons_left(self, slot: Int, number: Int) -> Int {
+  opaque
+  @levels_left(slot, number) + @copies.count * tree.max_height
+}
+
+spec fn Memory.levels_left(self, slot: Int, number: Int) -> Int {
+  claim 0 <= result <= tree.max_height
+
+  if not (@has_page(slot, number) and @guests[slot].pages[number].is_ready()) { return 0 }
+  if @paused is some(paused) and paused.slot == slot and paused.number == number {
+    min(@copies.levels_at(paused.spot), tree.max_height)
+  } else {
+    tree.max_height
+  }
+}
+
+pub spec fn Memory.prolongs_no_search(self, before: Memory) -> Bool {
+  every slot: Int {
+    every number: Int {
+      @comparisons_left(slot, number) <= before.comparisons_left(slot, number)
+    }
+  }
 }
 
 pub spec fn Memory.keeps_progress(self, before: Memory, slot: Int) -> Bool {

@@ -3,7 +3,7 @@
 import xxh
 import ./copies { Copies, CopyId, PageBytes, page_size }
 import ./history { History }
-import ./tree
+import ./tree { Spot }
 
 // Work is counted in units of about one cache line. A checksum, a walk down the tree and a
 // comparison of two pages each take about as long as reading a page.
@@ -22,7 +22,7 @@ pub type OwnPage { bytes: PageBytes, history: History }
 // if that copy has other users.
 pub type Page = own(OwnPage) | settled(CopyId)
 
-pub type Outcome = already_settled | changing | no_twin | merged | over_budget
+pub type Outcome = already_settled | changing | no_twin | merged | paused(Spot) | over_budget
 
 pub data Visit { outcome: Outcome, work: Size }
 
@@ -51,6 +51,14 @@ pub fn Page.is_merged(self, copies: Copies) -> Bool {
   self is :settled(id) and copies.users(id) > 1
 }
 
+pub fn Page.is_last_user(self, copies: Copies) -> Bool {
+  proved require @is_counted_in(copies)
+  claim result == (self is :settled(id) and copies.user_count(id) == 1)
+  claim never panics
+
+  self is :settled(_) and not @is_merged(copies)
+}
+
 // Gives the page bytes of its own, if it has none.
 pub fn Page.separate(edit self, edit copies: Copies) {
   proved require @is_counted_in(copies)
@@ -60,6 +68,7 @@ pub fn Page.separate(edit self, edit copies: Copies) {
   claim if has_true_checksums(old copies) { has_true_checksums(copies) }
   claim others_are_untouched(old self, old copies, self, copies)
   claim memory(self, copies) == memory(old self, old copies) + Int((old self).has_twin(old copies))
+  claim copies.count < old copies.count or copies.keeps_spots(old copies)
   claim never panics
   claim terminates
 
@@ -82,6 +91,7 @@ pub fn Page.write(edit self, edit copies: Copies, offset: Size, bytes: [u8]) {
 
   claim others_are_untouched(old self, old copies, self, copies)
   claim memory(self, copies) == memory(old self, old copies) + Int((old self).has_twin(old copies))
+  claim copies.count < old copies.count or copies.keeps_spots(old copies)
   claim never panics
   claim terminates
 
@@ -91,15 +101,16 @@ pub fn Page.write(edit self, edit copies: Copies, offset: Size, bytes: [u8]) {
   own.history.note_write()
 }
 
-// Visits the page, and does at most `budget` units of work. If that isn't enough, nothing changes.
-pub fn Page.visit(edit self, edit copies: Copies, budget: Int) -> Visit {
+// Visits the page, and does at most `budget` units of work. If that isn't enough, nothing changes,
+// but a search that got partway is `:paused` at the spot to pass as the next visit's `start`.
+pub fn Page.visit(edit self, edit copies: Copies, budget: Int, start: Spot = Spot.top()) -> Visit {
   require budget >= look_cost
-  proved require @is_counted_in(copies)
+  proved require @is_counted_in(copies) and @can_search_from(copies, start)
   proved require if self is :own(_) { copies.total_users() < copies.room() }
   claim @contents(copies) == (old self).contents(old copies)
   claim if (old self).is_written() { self is :own(_) }
   claim look_cost <= result.work <= min(budget, max_search_cost)
-  claim if result.outcome is :over_budget {
+  claim if result.outcome is :over_budget | :paused(_) {
     identical(self, old self)
   } else {
     @visits_left() <= max((old self).visits_left() - 1, 0)
@@ -109,7 +120,15 @@ pub fn Page.visit(edit self, edit copies: Copies, budget: Int) -> Visit {
     @has_true_checksum() and has_true_checksums(copies)
   }
 
-  claim if budget >= max_search_cost { result.outcome is not :over_budget }
+  claim if result.outcome is :paused(spot) {
+    identical(copies, old copies)
+      and @is_ready()
+      and @can_search_from(copies, spot)
+      and copies.levels_at(spot) < min(copies.levels_at(start), tree.max_height)
+  }
+
+  claim if budget >= search_cost { result.outcome is not :over_budget }
+  claim if budget >= max_search_cost { result.outcome is not :paused(_) }
   claim others_are_untouched(old self, old copies, self, copies)
   claim memory(self, copies) == memory(old self, old copies) - Int(result.outcome is :merged)
   claim never panics
@@ -122,7 +141,8 @@ pub fn Page.visit(edit self, edit copies: Copies, budget: Int) -> Visit {
 
   // Nothing was written since the checksum was taken, so it's still right.
   checksum = own.history.checksum
-  search = copies.search(own.bytes.value, checksum, (budget - look_cost - page_cost) / page_cost)
+  max_comparisons = (budget - look_cost - page_cost) / page_cost
+  search = copies.search(own.bytes.value, checksum, max_comparisons, start)
   work = look_cost + page_cost + search.comparisons * page_cost
   match search.outcome {
     :twin(id) => {
@@ -136,7 +156,7 @@ pub fn Page.visit(edit self, edit copies: Copies, budget: Int) -> Visit {
       copies.add(spot, take moved.bytes, checksum)
       Visit { outcome: :no_twin, work }
     }
-    :unfinished => Visit { outcome: :over_budget, work }
+    :unfinished(spot) => Visit { outcome: :paused(spot), work }
   }
 }
 
@@ -178,6 +198,14 @@ pub spec fn Page.has_twin(self, copies: Copies) -> Bool {
 
 // Whether it's new, or was written since the scanner last read it.
 pub spec fn Page.is_written(self) -> Bool { self is :own(own) and own.history.is_written }
+
+// Whether its next visit searches for its twin.
+pub spec fn Page.is_ready(self) -> Bool { @visits_left() == 1 }
+
+pub spec fn Page.can_search_from(self, copies: Copies, spot: Spot) -> Bool {
+  :own(own) = self else return true
+  own.history.is_written or copies.can_search_from(spot, own.bytes.value, own.history.checksum)
+}
 
 // The most visits that it takes for the page to settle, if it isn't written again.
 pub spec fn Page.visits_left(self) -> Int {

@@ -60,9 +60,6 @@ pub data Step {
   merged: Size = 0,
   // Pages that were passed over because they're new, were written or keep changing.
   changing: Size = 0,
-  // Pages that were passed over because a whole budget didn't pay for their search. That only
-  // happens when different pages have the same checksum, and never with `default_budget`.
-  gave_up: Size = 0,
   // Whether the step reached the end of the last guest. The next one starts a new pass.
   finished_pass: Bool = false,
 }
@@ -218,6 +215,9 @@ pub fn Host.write(edit self, id: GuestId, address: Int, bytes: [u8]) fails Probl
   // It puts off the merge of no page but those that it writes to.
   claim @keeps_progress_outside(old self, id, address, bytes.size)
 
+  // However guests write between steps, they can't keep a pass from ending.
+  claim @left_in_pass() <= (old self).left_in_pass()
+
   // A write inside one page undoes a merge just if that page had a twin.
   claim if succeeds and 0 < bytes.size <= page_size - address % page_size {
     @memory.merges_undone == old @memory.merges_undone + Int((old self).has_twin(id, address))
@@ -234,6 +234,7 @@ pub fn Host.write(edit self, id: GuestId, address: Int, bytes: [u8]) fails Probl
     invariant 0 <= done <= bytes.size and @is_after_write(old self, id, address, bytes[..done])
     invariant @memory.counts_losses_as_undone(old @memory)
     invariant @keeps_progress_outside(old self, id, address, bytes.size)
+    invariant @memory.prolongs_no_search(old @memory)
     invariant if done == 0 {
       identical(self, old self)
     } else if bytes.size <= page_size - address % page_size {
@@ -243,7 +244,14 @@ pub fn Host.write(edit self, id: GuestId, address: Int, bytes: [u8]) fails Probl
     }
 
     (number, offset, size) = first_piece(address + done, bytes.size - done)
+    spec before = self
     @memory.write(id.slot, number, offset, bytes[done..done + size])
+    prove every at: Int {
+      address + done <= at < address + done + size or @byte(id, at) == before.byte(id, at)
+    } by {
+      cases at / page_size == number
+    }
+
     done += size
   }
 }
@@ -287,7 +295,7 @@ pub fn Host.scan(edit self, budget: Budget = default_budget) -> Step {
   // end of its pass closer. proved.stet goes on to show that twins merge.
   claim every id: GuestId {
     every address: Int {
-      if @allows_sharing(id) and result.gave_up == 0 {
+      if @allows_sharing(id) {
         @passes_left(id, address)
           <= max((old self).passes_left(id, address) - Int(result.finished_pass), 0)
       }
@@ -296,9 +304,8 @@ pub fn Host.scan(edit self, budget: Budget = default_budget) -> Step {
 
   claim result.finished_pass or @left_in_pass() < (old self).left_in_pass()
 
-  // A step keeps to its budget, and always gets somewhere.
+  // A step keeps to its budget.
   claim result.work <= budget
-  claim result.finished_pass or (old @cursor).is_before(@cursor.slot, @cursor.page)
   claim never allocates
 
   // It reports the work that it did: 1 for each page that it looked at or guest that it left, and
@@ -310,8 +317,11 @@ pub fn Host.scan(edit self, budget: Budget = default_budget) -> Step {
 
   claim never uses tree.Tree.seek except [copies.Copies.search]
 
-  // This much pays for any search, however many checksums collide.
-  claim if budget >= 2945 { result.gave_up == 0 }
+  // This much pays for any search, however many checksums collide, so it always moves the cursor.
+  claim if budget >= 2945 {
+    result.finished_pass or (old @cursor).is_before(@cursor.slot, @cursor.page)
+  }
+
   claim never panics except [counter.is_full]
   claim terminates
 
@@ -320,24 +330,23 @@ pub fn Host.scan(edit self, budget: Budget = default_budget) -> Step {
     invariant step.work <= budget
     invariant step.work
       == Memory.visit.calls.size + (@cursor.slot - old @cursor.slot) + 64 * page.costly_calls()
-    invariant if budget >= page.max_search_cost { step.gave_up == 0 }
     invariant @memory.has_merged(old @memory, step.merged)
     invariant @has_merged_no_written_page(old self)
     invariant if step.work == 0 {
-      @cursor == old @cursor
+      identical(self, old self)
     } else {
       (old @cursor).is_before(@cursor.slot, @cursor.page)
     }
 
     invariant @keeps_writes_marked_outside(old self, @cursor)
-    invariant step.gave_up > 0 or @has_skipped_no_page(old self)
+    invariant @has_skipped_no_page(old self)
     invariant step.work == 0
       or @cursor.position(old @memory.guests) > (old @cursor).position(old @memory.guests)
+    invariant @memory.copies.count - old @memory.copies.count
+      <= @cursor.position(old @memory.guests) - (old @cursor).position(old @memory.guests)
 
     // Even with no limit on its budget, a step is too short for its counts to overflow.
-    invariant step.merged + step.changing + step.gave_up
-      <= step.pages
-      <= @cursor.pages_passed(old @memory.guests)
+    invariant step.merged + step.changing <= step.pages <= @cursor.pages_passed(old @memory.guests)
     invariant step.work <= @cursor.slot + step.pages * page.max_search_cost
     decreases (@memory.guests.size - @cursor.slot, Size.largest() - @cursor.page)
 
@@ -352,16 +361,13 @@ pub fn Host.scan(edit self, budget: Budget = default_budget) -> Step {
       continue
     }
 
-    had_whole_budget = step.work == 0
     visit = @memory.visit(@cursor.slot, @cursor.page, budget - step.work)
     step.work += visit.work
     match visit.outcome {
       :merged => step.merged += 1
       :changing => step.changing += 1
       :already_settled | :no_twin => {}
-      // Trying again with the same budget would hold up every other page for good.
-      :over_budget if had_whole_budget => step.gave_up += 1
-      :over_budget => return step
+      :over_budget | :paused(_) => return step
     }
 
     step.pages += 1
@@ -459,9 +465,13 @@ pub spec fn Host.passes_left(self, id: GuestId, address: Int) -> Int {
   if @has_range(id, address, 1) { @page_passes_left(id.slot, address / page_size) } else { 0 }
 }
 
-// The pages and guests that the scanner has yet to move past in this pass.
+// A limit on the steps that can go by before the one that ends this pass. Each page or guest that's
+// ahead may need a search of every level, and may add a copy that later restarts another search.
 pub spec fn Host.left_in_pass(self) -> Int {
-  @memory.guests.size + @memory.page_count - @cursor.position(@memory.guests)
+  claim result >= 0
+
+  ahead = @memory.guests.size + @memory.page_count - @cursor.position(@memory.guests)
+  ahead * (1 + 2 * tree.max_height) + @memory.comparisons_left(@cursor.slot, @cursor.page)
 }
 
 pub spec fn Host.page_at(self, id: GuestId, address: Int) -> [u8] {

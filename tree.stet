@@ -49,7 +49,7 @@ pub fn Tree.new() -> Tree {
 // Makes room for `size` nodes, so that `insert` never has to allocate.
 pub fn Tree.grow_to(edit self, size: Size) {
   proved require @is_valid() and size <= no_node
-  claim @is_valid() and @has_order_of(old self) and @room() == max(size, (old self).room())
+  claim @is_valid() and @has_shape_of(old self) and @room() == max(size, (old self).room())
 
   @nodes.grow_to(size, Node {})
   @layout = proof_only(@layout.grown_to(size))
@@ -382,6 +382,12 @@ pub spec fn Tree.can_insert(self, spot: Spot, id: NodeId) -> Bool {
 
 pub spec fn Tree.has_order_of(self, before: Tree) -> Bool {
   @size() == before.size() and every id: NodeId { @has_moved(before, id, 0) }
+}
+
+pub spec fn Tree.has_shape_of(self, before: Tree) -> Bool {
+  @root == before.root and @size() == before.size() and every id: NodeId {
+    @node(id) == before.node(id) and @span(id) == before.span(id)
+  }
 }
 
 pub spec fn Tree.has_inserted(self, before: Tree, spot: Spot, id: NodeId, checksum: u64) -> Bool {

@@ -31,3 +31,10 @@ pub proof fn settled_twins_share(memory: Memory, slot: Int, number: Int, s: Int,
     copies.no_two_are_alike(memory.copies, a, b)
   }
 }
+
+proof fn all_are_counted(guests: [Guest], counts: Copies) {
+  require every id: CopyId { counts.user_count(id) == pages_pointing_at(guests, id) }
+  claim every guest in guests {
+    every held in guest.pages { held.is_counted_in(counts) }
+  }
+}

@@ -1,5 +1,5 @@
 // A guest can choose pages whose checksums collide, since the checksum is no secret.
-import pagemerge { GuestId, Host, min_budget, page_size }
+import pagemerge { GuestId, Host, Step, min_budget, page_size }
 import xxh
 import ./helpers { add_guest, bytes_at, colliding_page, picture, run_passes }
 
@@ -44,16 +44,11 @@ test "a change that keeps the checksum still delays the merge" {
 }
 
 test "collisions can't break a small budget, or stop the scanner from reaching other guests" {
-  var host = Host.new(), gave_up = 0
+  var host = Host.new()
   _ = add_colliding_guest(edit host, 10)
   bystander = add_guest(edit host, "aa")
-  for _ in 0..100 {
-    step = host.scan(min_budget)
-    expect step.work <= min_budget
-    gave_up += step.gave_up
-  }
-
-  expect gave_up > 0 and picture(host, bystander) == "AA"
+  for _ in 0..100 { expect host.scan(min_budget).work <= min_budget }
+  expect picture(host, bystander) == "AA"
 }
 
 test "one guest's colliding page can't keep the twins of others from merging" {
@@ -96,10 +91,10 @@ fn ranks_of_sparsest_tree(levels: Int) -> List<Int> {
   ranks
 }
 
-test "the deepest twin costs a comparison for each level, and a step gives up with any less" {
-  levels = each(2, 5, 11)
+// Adds a guest whose colliding pages fill the sparsest tree, and a late one whose page is the twin
+// of the deepest. The next step starts that page's search.
+fn add_deepest_twin(edit host: Host, levels: Int) -> (GuestId, GuestId) {
   pages = List.filled_by(fewest_pages(levels), number => colliding_page(u64(number))).sorted()
-  var host = Host.new()
   late = host.add_guest(1, :refused)
   host.write(late, 0, pages[0])
   guest = host.add_guest(pages.size, :allowed)
@@ -110,9 +105,61 @@ test "the deepest twin costs a comparison for each level, and a step gives up wi
   run_passes(edit host, 2)
   host.set_sharing(late, :allowed)
   run_passes(edit host, 1)
+  (late, guest)
+}
 
+test "the deepest twin costs a comparison for each level, and takes a second step with any less" {
+  levels = each(2, 5, 11)
+  var host = Host.new()
+  _ = add_deepest_twin(edit host, levels)
   cost = 65 + 64 * levels
-  expect host.scan(cost - 1).gave_up == 1 and not host.is_merged(late, 0)
-  run_passes(edit host, 2, cost - 1)
-  expect host.scan(cost) == pagemerge.Step { work: cost, pages: 1, merged: 1 }
+  if each(true, false) {
+    expect host.scan(cost) == Step { work: cost, pages: 1, merged: 1 }
+  } else {
+    expect host.scan(cost - 1) == Step { work: cost - 64 }
+    expect host.scan(min_budget) == Step { work: min_budget, pages: 1, merged: 1 }
+  }
+}
+
+test "a search goes down a level in each of the smallest steps, while guests come, write and go" {
+  var host = Host.new()
+  _ = add_deepest_twin(edit host, 5)
+  for _ in 0..4 {
+    expect host.scan(min_budget) == Step { work: min_budget }
+    busy = add_guest(edit host, "ab")
+    host.set_sharing(busy, :refused)
+    host.remove_guest(busy)
+  }
+
+  expect host.scan(min_budget).merged == 1
+}
+
+test "a paused search still finds its twin when any other copy leaves the tree" {
+  var host = Host.new()
+  (late, guest) = add_deepest_twin(edit host, 5)
+  for _ in 0..each(1..5) { _ = host.scan(min_budget) }
+
+  // The twin is the guest's last page.
+  host.write(guest, each(0..fewest_pages(5) - 1) * page_size, "x")
+  run_passes(edit host, 1, min_budget)
+  expect host.is_merged(late, 0)
+}
+
+test "a paused search merges nothing if either twin is written, withdrawn or replaced" {
+  var host = Host.new()
+  (late, guest) = add_deepest_twin(edit host, 5)
+  for _ in 0..4 { _ = host.scan(min_budget) }
+
+  owner = each(late, guest)
+  match each(0..3) {
+    0 => host.write(owner, host.memory_size(owner) - 1, [0])
+    1 => host.set_sharing(owner, :refused)
+    else => {
+      host.remove_guest(owner)
+      _ = host.add_guest(1, :allowed)
+    }
+  }
+
+  run_passes(edit host, 1, min_budget)
+  expect host.stats().merges == 0
 }
