@@ -69,7 +69,8 @@ in each guest.
 - **A guest reads exactly what it last wrote.** No scan, and nothing that another guest does,
   changes that. So pages merge only if all of their bytes are equal, whatever their checksums are.
 - **A guest that refuses sharing holds all of its own bytes,** and no other page points at them.
-- **A written page isn't merged by the step that next reaches it.** It stays marked until then.
+- **A new or written page isn't merged by the step that next reaches it.** It stays marked until
+  then.
 - **Twins that have stopped changing do get merged.** From any state, and with any budget, steps
   merge two equal pages whose guests allow it, by the end of the pass under way and 18 more
   (proved.stet). That's proved of steps with no other calls between them. It's proved separately
@@ -86,7 +87,7 @@ in each guest.
 - **The pages reported as saved are the guests' pages less the pages really held.** A step adds just
   `Step.merged` to them and to `merges`. Each saved page that a write costs adds one to
   `merges_undone`, and each that `remove_guest` or `set_sharing` costs adds one to `merges_dropped`.
-  Nothing else changes those three totals.
+  Nothing else changes those three totals. `saved_bytes()` is 4096 for each saved page.
 - **A call that fails changes nothing,** not even the buffer of a `read`. It fails only if its guest
   isn't there, its range is outside that guest, or the Host would have too many pages.
 - **A removed guest's id stays dead.** Every later call with it fails, and no new guest gets it.

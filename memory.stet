@@ -67,6 +67,7 @@ pub fn Memory.add_guest(edit self, serial: Size, page_count: Size, sharing: Shar
   claim result < @guests.size and @guests[result].serial == serial
   claim @guests[result].sharing == sharing and @guests[result].pages.size == page_count
   claim every number in 0..page_count { @contents(result, number) == [u8(0); page_size] }
+  claim every number in 0..page_count { @is_written(result, number) }
   claim result == old @guests.size or (old @guests)[result].serial is none
   claim @keeps_other_guests(old self, result)
   claim @has_counted(old self, merged: 0, undone: 0, dropped: 0)

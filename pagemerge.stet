@@ -78,7 +78,11 @@ pub data Stats {
 
 pub fn Stats.saved_pages(self) -> Int { @guest_pages - @resident_pages }
 
-pub fn Stats.saved_bytes(self) -> Int { @saved_pages() * page_size }
+pub fn Stats.saved_bytes(self) -> Int {
+  claim result == (@guest_pages - @resident_pages) * 4096
+
+  @saved_pages() * page_size
+}
 
 // The page that the scanner visits next.
 type Cursor { slot: Size = 0, page: Size = 0 }
@@ -125,6 +129,11 @@ pub fn Host.add_guest(edit self, page_count: Size, sharing: Sharing) -> GuestId 
 
   claim if succeeds {
     every address in 0..@size_of(result) { @byte(result, address) == 0 }
+  }
+
+  // No page is merged before the scanner has seen that it stays the same.
+  claim if succeeds {
+    every address in 0..@size_of(result) { @is_written(result, address) }
   }
 
   claim every other: GuestId { not (old self).has_guest(other) or @keeps(old self, other) }
