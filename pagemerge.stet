@@ -241,9 +241,6 @@ pub fn Host.write(edit self, id: GuestId, address: Int, bytes: [u8]) fails Probl
   var done = 0
   while done < bytes.size {
     invariant 0 <= done <= bytes.size and @is_after_write(old self, id, address, bytes[..done])
-    invariant @memory.counts_losses_as_undone(old @memory)
-    invariant @keeps_progress_outside(old self, id, address, bytes.size)
-    invariant @memory.prolongs_no_search(old @memory)
     invariant if done == 0 {
       identical(self, old self)
     } else if bytes.size <= page_size - address % page_size {
@@ -257,8 +254,6 @@ pub fn Host.write(edit self, id: GuestId, address: Int, bytes: [u8]) fails Probl
     @memory.write(id.slot, number, offset, bytes[done..done + size])
     prove every at: Int {
       address + done <= at < address + done + size or @byte(id, at) == before.byte(id, at)
-    } by {
-      cases at / page_size == number
     }
 
     done += size
