@@ -43,6 +43,8 @@ fn main() {
 A call that fails changes nothing, and fails with `:no_such_guest`, `:out_of_range` or
 `:too_many_pages`.
 
+Use an id only with the Host that gave it out. Another Host may take it for one of its own guests.
+
 demo/ runs twenty guests beside a scanner: `stet build demo/main.stet -o tmp/demo && tmp/demo`.
 To run the scanner as a task of its own, share the Host through a port, as tests/background.tests
 does.
@@ -65,7 +67,8 @@ in each guest.
 
 ## What's proved
 - **Every call on a Host ends, and none panics,** unless a total passes 2^56 merges or guests added.
-  Running out of real memory isn't covered.
+  Running out of real memory isn't covered. A budget under 129 or a negative page count panics in
+  your code, before the call, so check a number from outside with `Budget.of` or `Size.of`.
 - **A guest reads exactly what it last wrote.** No scan, and nothing that another guest does,
   changes that. So pages merge only if all of their bytes are equal, whatever their checksums are.
 - **A guest that refuses sharing holds all of its own bytes,** and no other page points at them.
@@ -97,8 +100,8 @@ The claims are at the top of each function in pagemerge.stet, and the lemmas are
 ## What's only tested
 - That adding or removing a guest, or changing its permission, doesn't restart a search that's under
   way, unless it frees a copy.
-- That a page which hadn't kept changing merges on its second visit, and that pages which do keep
-  changing are seldom read.
+- That a page which is written once merges on its second visit, or on its third if the write came
+  just after its first visit ever, and that pages which change in every pass are seldom read.
 - The counts `Step.pages` and `Step.changing`, which failure a call gives, and its message.
 - That the scanner never reads a guest that refuses sharing.
 

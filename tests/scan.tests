@@ -70,6 +70,18 @@ test "pages that keep changing never merge, are seldom read, and merge once they
   expect host.is_merged(guest, 0)
 }
 
+test "a page that's written once merges on its second visit, or its third if it was just added" {
+  var host = Host.new()
+  guest = add_guest(edit host, "ab")
+  (age, visits) = each((0, 2), (1, 3), (2, 2))
+  run_passes(edit host, age)
+  set_letter(edit host, guest, 1, 'a')
+  run_passes(edit host, visits - 1)
+  expect picture(host, guest) == "aa"
+  run_passes(edit host, 1)
+  expect picture(host, guest) == "AA"
+}
+
 test "a guest that refuses sharing is never merged, or even read" {
   var host = Host.new()
   private = add_guest(edit host, "aab", :refused)
