@@ -1,42 +1,35 @@
 # Notes
 
 ## Open questions
-- **Should a Host refuse another Host's ids?** It doesn't. The first guests of two Hosts have equal
-  ids, so a caller that mixes them up reads, writes or removes the wrong guest, with no failure. A
-  tag for each Host would stop that, but every importer would have to grant `Random` or supply one.
-- **How long must a page be quiet to have "stopped changing"?** We say from one visit to the next.
-  So twins that are rewritten in every second pass merge and separate each time, for about eight
-  times the work of pages that change in every pass. We could make a page rest after each merge
-  that's undone, which would save memory later than we do now.
-- **Should a Host have a limit on real memory?** It has none. A guest that's too large, or a write
-  or refusal that separates pages when memory is full, ends the program and so every guest. With a
-  limit, those calls could fail instead.
-- **Will a Host have tens of thousands of guests?** We assume not. `add_guest` looks through them
-  all for a free slot, so adding 10,000 took 0.06 s, and 160,000 took 20 s. A list of free slots
-  would cure that.
-- **Is a write of the same bytes a change?** We say yes. Any write of at least one byte separates a
-  merged page, and keeps the page from merging on its next visit. Such a page is being written to,
-  so a merge would soon be undone. If that happens in every pass, the page never merges, and is
-  checksummed in every pass.
-- **Which order is "ordered by content"?** We order pages by their checksum, and then by their
-  bytes. That depends on the content alone, and a search reads only pages with the same checksum.
-- **What if an owner stops allowing sharing?** We separate all of that guest's pages at once.
-  Permission is given for a whole guest, and not for a range of its pages.
+- **May the new failure break a `match`?** A caller that uses no limit should need no change, but
+  one that matches on every `Problem`, with no `else`, has to add an arm for `:out_of_memory`. We
+  accept that, since the only cure is a second version of each call that can give it.
+- **Should bookkeeping have a limit too?** It isn't counted, as the owner asked. But an empty page
+  needs some, so an empty guest of several TiB can still exhaust the machine under any limit.
 
 ## Rules that must always hold
-1. A guest reads exactly what it last wrote, whatever is merged and whatever other guests do.
+1. A guest reads what it last wrote, or zeros where it never wrote or has since discarded the page,
+   whatever is merged and whatever other guests write or discard.
 2. Two pages merge only if all of their bytes are equal. Equal checksums aren't enough.
 3. My pages are shared only while I allow it, and only with a guest that allows it too.
 4. A page that changed since its last visit isn't merged on this one.
 5. A scan step never does more work than its budget.
 6. Twins that have stopped changing do get merged, whatever the budget is and whatever other guests
-   hold.
+   hold. An empty page is nobody's twin.
 7. The memory that's reported as saved really is saved, and every merge that's undone is counted.
 8. Every call ends, and none panics, since that would take every guest down.
-9. A call that fails changes nothing.
+9. A call that fails changes nothing, even a write whose first pages would fit.
 10. A removed guest's id never names a guest again.
+11. A host never holds more pages than its limit, and never refuses a call that would fit.
+12. Writes and discards can't keep a pass from ending, or put off another page's merge.
 
 ## Other rules
+- An id is only for the Host that gave it.
+- A page has stopped changing if it wasn't written from one visit to the next. Writing the same
+  bytes is a change.
+- Pages are ordered by their checksum, and then by their bytes.
+- Permission is given for a whole guest, and refusing separates all of its pages at once.
+- Tens of thousands of guests aren't expected, so `add_guest` looks through them all for a slot.
 - A step also ends when its pass does, so guests can run between any two visits to a page.
 - A new page counts as changed on its first visit, and so does one that was just separated.
 - A guest's pages can merge with each other, if it allows sharing.
@@ -46,11 +39,19 @@
   then carries on with it, so a step may move past no page. The search starts again if a copy was
   freed in between. A budget of 2945 or more, such as the default, pays for any search.
 - A write counts as undoing a merge only if the page still had a twin. Merges that end because a
-  guest is removed or refuses sharing are counted apart, as `merges_dropped`.
+  guest is removed, refuses sharing or discards a page are counted apart, as `merges_dropped`.
 - A write of no bytes changes and separates nothing.
-- The memory saved counts pages only. The bookkeeping isn't subtracted, and the room kept for the
-  tree doesn't shrink when a guest is removed.
-- A guest's pages are all allocated when it's added. A host has at most 2^32 - 1 pages (16 TiB), and
-  running out of real memory ends the program.
+- The memory saved is the guests' pages, less the empty ones, less those held. The bookkeeping isn't
+  subtracted, and the room kept for the tree doesn't shrink when a guest is removed.
+- A guest is added in full or empty. A host has at most 2^32 - 1 pages (16 TiB), empty or not.
+- An empty page reads as zeros and holds no memory, until at least one byte is written to it, which
+  undoes no merge. Looking at it costs the scanner 1, and it isn't counted as changing.
+- An empty guest of 4 GiB takes under a twentieth of that in real memory.
+- A discard empties the pages wholly inside its range, leaves the others exactly as they were, and
+  returns the pages of memory that it really freed. A negative length is out of range.
+- The limit is zero or more pages really held, or none, as at first. Setting it, adding a guest,
+  writing and refusing sharing are out of memory just when the pages held afterward would exceed it.
+  Any other failure comes first, and no other call is ever out of memory.
+- If the machine runs out of memory before the limit is reached, that ends the program.
 - A Host can make 2^56 merges and add 2^56 guests in its life, and panics on the next. At one in
   each microsecond, that takes over 2,000 years.
