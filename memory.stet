@@ -12,6 +12,9 @@ import ./tree { Spot }
 // Whether a guest's owner lets its pages be merged, with each other or with those of other guests.
 pub type Sharing = allowed | refused
 
+// Whether a new guest's pages all get memory at once, or each when it's first written.
+pub type Backing = full | empty
+
 // A slot whose guest was removed has no serial and no pages.
 pub data Guest { serial: Size?, sharing: Sharing, pages: List<Page> }
 
@@ -24,6 +27,7 @@ pub type Memory {
   pub readonly guests: List<Guest> = [],
   pub readonly copies: Copies = Copies.new(),
   pub readonly page_count: Size = 0,
+  pub readonly empty_count: Size = 0,
   pub readonly merges: Size = 0,
   pub readonly merges_undone: Size = 0,
   pub readonly merges_dropped: Size = 0,
@@ -33,13 +37,14 @@ pub type Memory {
   claim every id: CopyId { @copies.user_count(id) == pages_pointing_at(@guests, id) }
   // A guest that refuses sharing holds all of its own bytes.
   claim every guest in @guests {
-    guest.sharing is :allowed or every held in guest.pages { held is :own(_) }
+    guest.sharing is :allowed or every held in guest.pages { held is not :settled(_) }
   }
   // Every page belongs to a guest that's still there.
   claim every guest in @guests { guest.serial is not none or guest.pages.is_empty() }
   // The counts add up to the memory that's really held.
   claim @page_count == @guests.sum(guest => guest.pages.size)
-  claim @page_count - (@merges - @merges_undone - @merges_dropped)
+  claim @empty_count == empty_pages(@guests)
+  claim @page_count - @empty_count - (@merges - @merges_undone - @merges_dropped)
     == own_pages(@guests) + @copies.count
   // No checksum that a search relies on is out of date.
   claim page.has_true_checksums(@copies)
@@ -47,7 +52,7 @@ pub type Memory {
     every held in guest.pages { held.has_true_checksum() }
   }
   // There's room for each page to become a copy.
-  claim own_pages(@guests) + @copies.total_users() == @page_count <= @copies.room()
+  claim own_pages(@guests) + @copies.total_users() + @empty_count == @page_count <= @copies.room()
   // A search that carries on can't miss a twin, whatever has happened since it was paused.
   claim if @paused is some(paused) {
     if paused.slot < @guests.size and paused.number < @guests[paused.slot].pages.size {
@@ -62,12 +67,21 @@ pub fn Memory.new() -> Memory {
 }
 
 // Adds a guest whose memory is all zeros, and returns its slot.
-pub fn Memory.add_guest(edit self, serial: Size, page_count: Size, sharing: Sharing) -> Size {
+pub fn Memory.add_guest(
+  edit self,
+  serial: Size,
+  page_count: Size,
+  sharing: Sharing,
+  backing: Backing,
+) -> Size {
   proved require @page_count + page_count <= u32.max_value()
   claim result < @guests.size and @guests[result].serial == serial
   claim @guests[result].sharing == sharing and @guests[result].pages.size == page_count
   claim every number in 0..page_count { @contents(result, number) == [u8(0); page_size] }
-  claim every number in 0..page_count { @is_written(result, number) }
+  claim every number in 0..page_count {
+    if backing is :full { @is_written(result, number) } else { @is_empty(result, number) }
+  }
+
   claim result == old @guests.size or (old @guests)[result].serial is none
   claim @keeps_other_guests(old self, result)
   claim @has_counted(old self, merged: 0, undone: 0, dropped: 0)
@@ -76,9 +90,11 @@ pub fn Memory.add_guest(edit self, serial: Size, page_count: Size, sharing: Shar
 
   slot =
     @guests.find_where(guest => guest.pages.is_empty() and guest.serial is none) else @guests.size
-  guest = Guest { serial, sharing, pages: List.filled_by(page_count, _ => Page.zeros()) }
+  pages = List.filled_by(page_count, _ => if backing is :full { Page.zeros() } else { Page.empty })
+  guest = Guest { serial, sharing, pages }
   if slot < @guests.size { @guests[slot] = guest } else { @guests.push(guest) }
   @page_count += page_count
+  if backing is :empty { @empty_count += page_count }
 
   // Every page might need a copy, and making room now keeps allocation out of scan steps.
   @copies.grow_to(u32(@page_count))
@@ -115,6 +131,7 @@ fn Memory.drop_last_page(edit self, slot: Size) {
   if last.is_merged(@copies) { @merges_dropped += 1 }
   if last.is_last_user(@copies) { @paused = none }
   if last is :settled(id) { _ = @copies.release(id) }
+  if last is :empty { @empty_count -= 1 }
   @page_count -= 1
   prove every id: CopyId {
     @copies.user_count(id) == 0 or @copies.contents(id) == (old @copies).contents(id)
@@ -141,7 +158,7 @@ pub fn Memory.set_sharing(edit self, slot: Size, sharing: Sharing) {
       invariant @counts_losses_as_dropped(old self)
       invariant every s: Int { @keeps_writes_marked(old self, s) }
       invariant every s: Int { s == slot or @keeps_progress(old self, s) }
-      invariant every done in 0..number { @guests[slot].pages[done] is :own(_) }
+      invariant every done in 0..number { @guests[slot].pages[done] is not :settled(_) }
 
       @separate(slot, number)
     }
@@ -152,7 +169,8 @@ pub fn Memory.set_sharing(edit self, slot: Size, sharing: Sharing) {
 
 fn Memory.separate(edit self, slot: Size, number: Size) {
   proved require @has_page(slot, number)
-  claim @guests[slot].pages[number] is :own(_)
+  claim @guests[slot].pages[number] is not :settled(_)
+  claim @is_empty(slot, number) == (old self).is_empty(slot, number)
   claim if (old self).is_written(slot, number) { @is_written(slot, number) }
   claim @contents(slot, number) == (old self).contents(slot, number)
   claim @keeps_other_pages(old self, slot, number)
@@ -199,6 +217,7 @@ pub fn Memory.write(edit self, slot: Size, number: Size, offset: Size, bytes: [u
   claim never panics
   claim terminates
 
+  if @guests[slot].pages[number] is :empty { @empty_count -= 1 }
   if @is_merged(slot, number) { @merges_undone += 1 }
   if @guests[slot].pages[number].is_last_user(@copies) { @paused = none }
   @guests[slot].pages[number].write(edit @copies, offset, bytes)
@@ -209,6 +228,7 @@ pub fn Memory.visit(edit self, slot: Size, number: Size, budget: Int) -> Visit {
   proved require @has_page(slot, number) and budget >= page.look_cost
   claim @contents(slot, number) == (old self).contents(slot, number)
   claim if (old self).is_written(slot, number) { @guests[slot].pages[number] is :own(_) }
+  claim @is_empty(slot, number) == (old self).is_empty(slot, number)
   claim @keeps_other_pages(old self, slot, number)
   claim page.look_cost <= result.work <= min(budget, page.max_search_cost)
   claim result.outcome is :over_budget | :paused(_)
@@ -240,7 +260,7 @@ pub fn Memory.visit(edit self, slot: Size, number: Size, budget: Int) -> Visit {
 pub fn Memory.resident_pages(self) -> Int {
   claim result == own_pages(@guests) + @copies.count
 
-  @page_count - (@merges - @merges_undone - @merges_dropped)
+  @page_count - @empty_count - (@merges - @merges_undone - @merges_dropped)
 }
 
 // The claims are written in terms of these definitions, which are never compiled.
@@ -253,8 +273,14 @@ pub spec fn own_pages(guests: [Guest]) -> Int {
   guests.sum(guest => guest.pages.count(held => held is :own(_)))
 }
 
-// The guests' pages, less the pages of memory that really hold them.
-pub spec fn Memory.saved_pages(self) -> Int { @page_count - own_pages(@guests) - @copies.count }
+pub spec fn empty_pages(guests: [Guest]) -> Int {
+  guests.sum(guest => guest.pages.count(held => held is :empty))
+}
+
+// The pages of memory that are really held.
+pub spec fn Memory.held_pages(self) -> Int { own_pages(@guests) + @copies.count }
+
+pub spec fn Memory.saved_pages(self) -> Int { @page_count - empty_pages(@guests) - @held_pages() }
 
 pub spec fn Memory.has_counted(
   self,
@@ -291,6 +317,10 @@ pub spec fn Memory.has_page(self, slot: Int, number: Int) -> Bool {
 
 pub spec fn Memory.contents(self, slot: Int, number: Int) -> [u8] {
   if @has_page(slot, number) { @guests[slot].pages[number].contents(@copies) } else { [] }
+}
+
+pub spec fn Memory.is_empty(self, slot: Int, number: Int) -> Bool {
+  @has_page(slot, number) and @guests[slot].pages[number] is :empty
 }
 
 pub spec fn Memory.has_twin(self, slot: Int, number: Int) -> Bool {
@@ -360,9 +390,15 @@ pub spec fn Memory.has_guests_of(self, before: Memory) -> Bool {
   }
 }
 
+// Whether a page has the same bytes as before, and is empty just if it was.
+pub spec fn Memory.keeps_contents(self, before: Memory, slot: Int, number: Int) -> Bool {
+  @contents(slot, number) == before.contents(slot, number)
+    and @is_empty(slot, number) == before.is_empty(slot, number)
+}
+
 pub spec fn Memory.has_contents_of(self, before: Memory) -> Bool {
   every slot: Int {
-    every number: Int { @contents(slot, number) == before.contents(slot, number) }
+    every number: Int { @keeps_contents(before, slot, number) }
   }
 }
 
@@ -372,7 +408,7 @@ pub spec fn Memory.keeps_guest_memory(self, before: Memory, slot: Int) -> Bool {
     and @guests[slot].serial == before.guests[slot].serial
     and @guests[slot].pages.size == before.guests[slot].pages.size
     and @keeps_writes_marked(before, slot)
-    and every number: Int { @contents(slot, number) == before.contents(slot, number) }
+    and every number: Int { @keeps_contents(before, slot, number) }
 }
 
 pub spec fn Memory.keeps_other_guests(self, before: Memory, slot: Int) -> Bool {

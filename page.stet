@@ -16,13 +16,23 @@ pub const search_cost = look_cost + 2 * page_cost
 // If they all collide, it takes a comparison at each level of the tree.
 pub const max_search_cost = look_cost + (1 + tree.max_height) * page_cost
 
+const zero_bytes = [u8(0); page_size]
+
 pub type OwnPage { bytes: PageBytes, history: History }
 
 // A page that has stopped changing gives up its bytes, and points at a read-only copy. It's merged
-// if that copy has other users.
-pub type Page = own(OwnPage) | settled(CopyId)
+// if that copy has other users. An empty page reads as zeros, and holds no memory until it's
+// written.
+pub type Page = own(OwnPage) | settled(CopyId) | empty
 
-pub type Outcome = already_settled | changing | no_twin | merged | paused(Spot) | over_budget
+pub type Outcome =
+  | empty
+  | already_settled
+  | changing
+  | no_twin
+  | merged
+  | paused(Spot)
+  | over_budget
 
 pub data Visit { outcome: Outcome, work: Size }
 
@@ -40,6 +50,7 @@ pub fn Page.bytes(self, copies: Copies) -> [u8] {
   match self {
     :own(own) => own.bytes.value
     :settled(id) => copies.bytes(id)
+    :empty => zero_bytes
   }
 }
 
@@ -59,10 +70,11 @@ pub fn Page.is_last_user(self, copies: Copies) -> Bool {
   self is :settled(_) and not @is_merged(copies)
 }
 
-// Gives the page bytes of its own, if it has none.
+// Gives the page bytes of its own, if it points at a copy.
 pub fn Page.separate(edit self, edit copies: Copies) {
   proved require @is_counted_in(copies)
-  claim self is :own(_) and @contents(copies) == (old self).contents(old copies)
+  claim self is not :settled(_) and @contents(copies) == (old self).contents(old copies)
+  claim (self is :empty) == (old self is :empty)
   claim if (old self).is_written() { @is_written() }
   claim @is_written() or identical(self, old self)
   claim if has_true_checksums(old copies) { has_true_checksums(copies) }
@@ -90,13 +102,14 @@ pub fn Page.write(edit self, edit copies: Copies, offset: Size, bytes: [u8]) {
   }
 
   claim others_are_untouched(old self, old copies, self, copies)
-  claim memory(self, copies) == memory(old self, old copies) + Int((old self).has_twin(old copies))
+  claim memory(self, copies)
+    == memory(old self, old copies) + Int(old self is :empty or (old self).has_twin(old copies))
   claim copies.count < old copies.count or copies.keeps_spots(old copies)
   claim never panics
   claim terminates
 
-  @separate(edit copies)
-  :own(own) = edit self else panic("the page has just been separated")
+  if self is :empty { self = Page.zeros() } else { @separate(edit copies) }
+  :own(own) = edit self else panic("the page has just been given its own bytes")
   own.bytes.value[offset..offset + bytes.size].copy_from(bytes)
   own.history.note_write()
 }
@@ -109,6 +122,8 @@ pub fn Page.visit(edit self, edit copies: Copies, budget: Int, start: Spot = Spo
   proved require if self is :own(_) { copies.total_users() < copies.room() }
   claim @contents(copies) == (old self).contents(old copies)
   claim if (old self).is_written() { self is :own(_) }
+  claim (self is :empty) == (old self is :empty)
+  claim if self is :empty { result.outcome is :empty and result.work == 1 }
   claim look_cost <= result.work <= min(budget, max_search_cost)
   claim if result.outcome is :over_budget | :paused(_) {
     identical(self, old self)
@@ -135,6 +150,7 @@ pub fn Page.visit(edit self, edit copies: Copies, budget: Int, start: Spot = Spo
   claim terminates
   claim result.work == look_cost + page_cost * costly_calls()
 
+  if self is :empty { return Visit { outcome: :empty, work: look_cost } }
   :own(own) = edit self else return Visit { outcome: :already_settled, work: look_cost }
   if own.history.rest > 0 or own.history.is_written { return own.pass_over(budget) }
   if budget < search_cost { return Visit { outcome: :over_budget, work: look_cost } }
@@ -183,6 +199,7 @@ pub spec fn Page.contents(self, copies: Copies) -> [u8] {
   match self {
     :own(own) => own.bytes.value
     :settled(id) => copies.contents(id)
+    :empty => [u8(0); page_size]
   }
 }
 
@@ -240,8 +257,8 @@ pub spec fn others_are_untouched(
   new_copies: Copies,
 ) -> Bool {
   new_copies.room() == copies.room()
-    and new_copies.total_users() + Int(new_page is :own(_))
-      == copies.total_users() + Int(page is :own(_))
+    and new_copies.total_users() - Int(new_page is :settled(_))
+      == copies.total_users() - Int(page is :settled(_))
     and every id: CopyId {
       others = copies.user_count(id) - Int(page.points_at(id))
       new_copies.user_count(id) == others + Int(new_page.points_at(id))

@@ -35,6 +35,9 @@ pub type Budget = Int where it >= min_budget
 // Whether a guest's owner lets its pages be merged, with each other or with those of other guests.
 pub type Sharing = memory.Sharing
 
+// Whether a new guest's pages all get memory at once, or each when it's first written.
+pub type Backing = memory.Backing
+
 // Names a guest of one Host. Once that guest is removed, the id never names another.
 pub type GuestId { slot: Size, serial: Size }
 
@@ -69,6 +72,8 @@ pub data Stats {
   // The pages that guests see, and the pages of memory that it takes to hold them.
   guest_pages: Size,
   resident_pages: Int,
+  // The guests' pages that hold no memory. They don't count as saved.
+  empty_pages: Size = 0,
   merges: Size,
   // Merges that a write has undone.
   merges_undone: Size,
@@ -76,10 +81,10 @@ pub data Stats {
   merges_dropped: Size,
 }
 
-pub fn Stats.saved_pages(self) -> Int { @guest_pages - @resident_pages }
+pub fn Stats.saved_pages(self) -> Int { @guest_pages - @empty_pages - @resident_pages }
 
 pub fn Stats.saved_bytes(self) -> Int {
-  claim result == (@guest_pages - @resident_pages) * 4096
+  claim result == (@guest_pages - @empty_pages - @resident_pages) * 4096
 
   @saved_pages() * page_size
 }
@@ -115,8 +120,13 @@ pub fn Host.new() -> Host {
   Host {}
 }
 
-// Adds a guest whose memory is all zeros. Each of its pages is allocated at once.
-pub fn Host.add_guest(edit self, page_count: Size, sharing: Sharing) -> GuestId fails Problem {
+// Adds a guest whose memory is all zeros. Its pages are allocated at once, unless it's `:empty`.
+pub fn Host.add_guest(
+  edit self,
+  page_count: Size,
+  sharing: Sharing,
+  backing: Backing = :full,
+) -> GuestId fails Problem {
   claim fails == (old @memory.page_count + page_count > max_pages)
   claim if fails { identical(self, old self) }
   claim if succeeds {
@@ -133,7 +143,9 @@ pub fn Host.add_guest(edit self, page_count: Size, sharing: Sharing) -> GuestId 
 
   // No page is merged before the scanner has seen that it stays the same.
   claim if succeeds {
-    every address in 0..@size_of(result) { @is_written(result, address) }
+    every address in 0..@size_of(result) {
+      if backing is :full { @is_written(result, address) } else { @is_empty(result, address) }
+    }
   }
 
   claim every other: GuestId { not (old self).has_guest(other) or @keeps(old self, other) }
@@ -145,7 +157,7 @@ pub fn Host.add_guest(edit self, page_count: Size, sharing: Sharing) -> GuestId 
 
   serial = @next_serial
   @next_serial = counter.one_more(serial)
-  GuestId { slot: @memory.add_guest(serial, page_count, sharing), serial }
+  GuestId { slot: @memory.add_guest(serial, page_count, sharing, backing), serial }
 }
 
 // Removes a guest, and frees its memory.
@@ -166,6 +178,7 @@ pub fn Host.set_sharing(edit self, id: GuestId, sharing: Sharing) fails Problem 
   claim if fails { identical(self, old self) }
   claim if succeeds { @allows_sharing(id) == (sharing is :allowed) }
   claim @keeps_bytes(old self, id) and @memory.keeps_writes_marked(old @memory, id.slot)
+  claim @keeps_empty_pages(old self, id)
   claim every other: GuestId { other == id or @keeps(old self, other) }
   claim @memory.counts_losses_as_dropped(old @memory)
   claim if sharing is :allowed {
@@ -221,7 +234,7 @@ pub fn Host.write(edit self, id: GuestId, address: Int, bytes: [u8]) fails Probl
   claim every other: GuestId { other == id or @keeps(old self, other) }
   claim @memory.counts_losses_as_undone(old @memory)
 
-  // It puts off the merge of no page but those that it writes to.
+  // A page that it doesn't write to stays empty if it was, and its merge isn't put off.
   claim @keeps_progress_outside(old self, id, address, bytes.size)
 
   // However guests write between steps, they can't keep a pass from ending.
@@ -271,6 +284,7 @@ pub fn Host.is_merged(self, id: GuestId, address: Int) -> Bool fails Problem {
   }
 
   claim if succeeds and result { @allows_sharing(id) and not @is_written(id, address) }
+  claim if succeeds and result { not @is_empty(id, address) }
   claim never panics
   claim terminates
 
@@ -283,7 +297,10 @@ pub fn Host.is_merged(self, id: GuestId, address: Int) -> Bool fails Problem {
 // never starts a second pass, so guests get to run between any two visits to a page.
 pub fn Host.scan(edit self, budget: Budget = default_budget) -> Step {
   // No guest reads different bytes because of a merge.
-  claim every id: GuestId { @keeps_bytes(old self, id) }
+  claim every id: GuestId {
+    @keeps_bytes(old self, id) and @keeps_empty_pages(old self, id)
+  }
+
   claim @memory.has_guests_of(old @memory) and @memory.has_contents_of(old @memory)
 
   // A page that was written since its last visit still has its own bytes.
@@ -370,7 +387,7 @@ pub fn Host.scan(edit self, budget: Budget = default_budget) -> Step {
     match visit.outcome {
       :merged => step.merged += 1
       :changing => step.changing += 1
-      :already_settled | :no_twin => {}
+      :empty | :already_settled | :no_twin => {}
       :over_budget | :paused(_) => return step
     }
 
@@ -386,6 +403,7 @@ pub fn Host.scan(edit self, budget: Budget = default_budget) -> Step {
 pub fn Host.stats(self) -> Stats {
   claim result.guest_pages == @memory.guests.sum(guest => guest.pages.size)
   claim result.resident_pages == memory.own_pages(@memory.guests) + @memory.copies.count
+  claim result.empty_pages == memory.empty_pages(@memory.guests)
   claim result.saved_pages() == result.merges - result.merges_undone - result.merges_dropped
   claim result.saved_pages() == @memory.saved_pages() and result.merges == @memory.merges
   claim result.merges_undone == @memory.merges_undone
@@ -396,6 +414,7 @@ pub fn Host.stats(self) -> Stats {
   Stats {
     guest_pages: @memory.page_count,
     resident_pages: @memory.resident_pages(),
+    empty_pages: @memory.empty_count,
     merges: @memory.merges,
     merges_undone: @memory.merges_undone,
     merges_dropped: @memory.merges_dropped,
@@ -451,6 +470,10 @@ pub spec fn Host.is_written(self, id: GuestId, address: Int) -> Bool {
   @has_range(id, address, 1) and @memory.is_written(id.slot, address / page_size)
 }
 
+pub spec fn Host.is_empty(self, id: GuestId, address: Int) -> Bool {
+  @has_range(id, address, 1) and @memory.is_empty(id.slot, address / page_size)
+}
+
 pub spec fn Host.has_twin(self, id: GuestId, address: Int) -> Bool {
   @has_range(id, address, 1) and @memory.has_twin(id.slot, address / page_size)
 }
@@ -483,11 +506,13 @@ pub spec fn Host.page_at(self, id: GuestId, address: Int) -> [u8] {
 }
 
 // Whether two addresses are in different pages that have equal bytes, and may both be shared.
+// An empty page is nobody's twin.
 pub spec fn Host.are_twins(self, id: GuestId, address: Int, other: GuestId, at: Int) -> Bool {
   @has_range(id, address, 1)
     and @has_range(other, at, 1)
     and @allows_sharing(id)
     and @allows_sharing(other)
+    and not (@is_empty(id, address) or @is_empty(other, at))
     and not (id == other and address / page_size == at / page_size)
     and @page_at(id, address) == @page_at(other, at)
 }
@@ -496,11 +521,16 @@ pub spec fn Host.keeps_bytes(self, before: Host, id: GuestId) -> Bool {
   every address: Int { @byte(id, address) == before.byte(id, address) }
 }
 
-// Whether a guest is still there, with the same bytes and permission, no write forgotten and no
-// merge put off.
+pub spec fn Host.keeps_empty_pages(self, before: Host, id: GuestId) -> Bool {
+  every address: Int { @is_empty(id, address) == before.is_empty(id, address) }
+}
+
+// Whether a guest is still there, with the same bytes, empty pages and permission, no write
+// forgotten and no merge put off.
 pub spec fn Host.keeps(self, before: Host, id: GuestId) -> Bool {
   @has_guest(id) == before.has_guest(id)
     and @keeps_bytes(before, id)
+    and @keeps_empty_pages(before, id)
     and @allows_sharing(id) == before.allows_sharing(id)
     and every address: Int {
       (not before.is_written(id, address) or @is_written(id, address))
@@ -562,7 +592,8 @@ spec fn Host.keeps_progress_outside(
   every number: Int {
     is_in_range = start < (number + 1) * page_size and number * page_size < start + size
     is_in_range
-      or @memory.visits_left(id.slot, number) == before.memory.visits_left(id.slot, number)
+      or (@memory.visits_left(id.slot, number) == before.memory.visits_left(id.slot, number)
+        and @memory.is_empty(id.slot, number) == before.memory.is_empty(id.slot, number))
   }
 }
 

@@ -34,6 +34,9 @@ pub fn run_passes(edit host: Host, count: Size, budget: Budget = default_budget)
   }
 }
 
+// Scans for long enough that all twins merge.
+pub fn settle(edit host: Host) { run_passes(edit host, 19) }
+
 // Returns one of 2^64 different pages that all have the checksum of a page of zeros. Its fifth word
 // cancels what its first word did to the first lane of XXH64.
 pub fn colliding_page(number: u64) -> List<u8> {

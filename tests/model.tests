@@ -1,5 +1,5 @@
 // Runs a Host beside plain memory that shares nothing, and checks every rule after every action.
-import pagemerge { GuestId, Host, Sharing, default_budget, min_budget, page_size }
+import pagemerge { Backing, GuestId, Host, Sharing, default_budget, min_budget, page_size }
 import random
 import ./helpers { bytes_at, colliding_page, run_passes }
 
@@ -18,28 +18,31 @@ type Action =
   | scan(u8)
   | finish_pass
   | set_sharing(Who, Sharing)
-  | restart(Who, Sharing)
+  | restart(Who, Sharing, Backing)
 
 // A page needs one visit to be seen unchanged and another to merge, and they're in different
 // passes.
-type Age = written | visited | seen_in_an_earlier_pass | old_enough
+type Age = empty | written | visited | seen_in_an_earlier_pass | old_enough
 
 type Plain { id: GuestId, sharing: Sharing, memory: List<u8>, ages: List<Age> }
 
 type World { host: Host, guests: List<Plain>, merges: Int = 0, undone: Int = 0 }
 
-fn start_guest(edit host: Host, sharing: Sharing) -> Plain {
+fn start_guest(edit host: Host, sharing: Sharing, backing: Backing) -> Plain {
   Plain {
-    id: host.add_guest(pages_each, sharing),
+    id: host.add_guest(pages_each, sharing, backing),
     sharing,
     memory: List.filled(pages_each * page_size, u8(0)),
-    ages: List.filled(pages_each, Age.written),
+    ages: List.filled(pages_each, if backing is :full { Age.written } else { Age.empty }),
   }
 }
 
 fn World.new() -> World {
   var host = Host.new(), guests = List<Plain>()
-  for _ in 0..guest_count { guests.push(start_guest(edit host, :allowed)) }
+  for who in 0..guest_count {
+    guests.push(start_guest(edit host, :allowed, if who == 0 { :empty } else { :full }))
+  }
+
   World { host, guests }
 }
 
@@ -55,9 +58,9 @@ fn World.act(edit self, action: Action) {
       @host.set_sharing(@guests[who].id, sharing)
       @guests[who].sharing = sharing
     }
-    :restart(who, sharing) => {
+    :restart(who, sharing, backing) => {
       @host.remove_guest(@guests[who].id)
-      @guests[who] = start_guest(edit @host, sharing)
+      @guests[who] = start_guest(edit @host, sharing, backing)
     }
   }
 
@@ -85,6 +88,7 @@ fn World.scan(edit self, budget: Int) -> Bool {
   for edit guest in @guests {
     for edit age in guest.ages {
       age = match age {
+        :empty => :empty
         :written | :visited => if step.finished_pass { :seen_in_an_earlier_pass } else { :visited }
         :seen_in_an_earlier_pass | :old_enough => :old_enough
       }
@@ -110,6 +114,8 @@ fn World.merged_pages(self) -> List<[u8]> {
   @pages_where((guest, number) => @host.is_merged(guest.id, number * page_size))
 }
 
+fn World.empty_pages(self) -> Int { @guests.sum(guest => guest.ages.count(age => age is :empty)) }
+
 fn World.saved_pages(self) -> Int { duplicates(@merged_pages()) }
 
 // Counts the pages that are equal to an earlier one.
@@ -132,6 +138,7 @@ fn World.check(self) {
 
   stats = @host.stats()
   expect stats.guest_pages == guest_count * pages_each and stats.saved_pages() == @saved_pages()
+  expect stats.empty_pages == @empty_pages()
   expect stats.merges == @merges and stats.merges_undone == @undone
 }
 
@@ -142,7 +149,9 @@ fn World.check_that_it_settles(edit self, budget: Int) {
     @check()
   }
 
-  expect @saved_pages() == duplicates(@pages_where((guest, _) => guest.sharing is :allowed))
+  may_merge =
+    @pages_where((guest, number) => guest.sharing is :allowed and guest.ages[number] is not :empty)
+  expect @saved_pages() == duplicates(may_merge)
 }
 
 test "a host agrees with plain memory" (actions: List<Action>, extra_budget: u8) {
@@ -158,7 +167,7 @@ test "a host agrees with plain memory over a long run" {
     who = rng.below(guest_count)
     sharing: Sharing = if rng.chance(0.8) { :allowed } else { :refused }
     world.act(match rng.below(40) {
-      0 => :restart(who, sharing)
+      0 => :restart(who, sharing, if rng.chance(0.5) { :full } else { :empty })
       1..=2 => :set_sharing(who, sharing)
       3..=4 => :poke_across(who, rng.below(pages_each), rng.chance(0.5))
       5..=12 => :fill(who, rng.below(pages_each), rng.below(3))
