@@ -109,35 +109,38 @@ pub fn Memory.remove_guest(edit self, slot: Size) {
   claim never panics
   claim terminates
 
-  while not @guests[slot].pages.is_empty() {
-    decreases @guests[slot].pages.size
-
-    @drop_last_page(slot)
-  }
-
+  size = @guests[slot].pages.size
+  @discard(slot, 0, size)
   @guests[slot] = Guest { serial: none, sharing: :refused, pages: [] }
+  @page_count -= size
+  @empty_count -= size
 }
 
-fn Memory.drop_last_page(edit self, slot: Size) {
-  proved require @has_page(slot, 0)
-  claim @guests.size == old @guests.size and @keeps_other_guests(old self, slot)
-  claim @guests[slot].pages.size == (old @guests)[slot].pages.size - 1
-  claim @counts_losses_as_dropped(old self)
+// Makes the pages in `first..end` empty.
+pub fn Memory.discard(edit self, slot: Size, first: Size, end: Size) {
+  proved require slot < @guests.size and first <= end <= @guests[slot].pages.size
+  claim every number in first..end { @is_empty(slot, number) }
+  claim @keeps_pages_outside(old self, slot, first, end)
+  claim @counts_losses_as_dropped(old self) and @held_pages() <= (old self).held_pages()
+  claim @prolongs_no_search(old self)
   claim never panics
   claim terminates
 
-  prove @guests[slot].pages[@guests[slot].pages.size - 1].is_counted_in(@copies)
-  last = @guests[slot].pages.pop() else panic("the guest has a page")
-  if last.is_merged(@copies) { @merges_dropped += 1 }
-  if last.is_last_user(@copies) { @paused = none }
-  if last is :settled(id) { _ = @copies.release(id) }
-  if last is :empty { @empty_count -= 1 }
-  @page_count -= 1
-  prove every id: CopyId {
-    @copies.user_count(id) == 0 or @copies.contents(id) == (old @copies).contents(id)
-  }
+  for number in first..end { @discard_page(slot, number) }
+}
 
-  proof all_are_counted(@guests, @copies)
+fn Memory.discard_page(edit self, slot: Size, number: Size) {
+  proved require @has_page(slot, number)
+  claim @is_empty(slot, number) and @keeps_other_pages(old self, slot, number)
+  claim @counts_losses_as_dropped(old self) and @held_pages() <= (old self).held_pages()
+  claim @prolongs_no_search(old self)
+  claim never panics
+  claim terminates
+
+  if @guests[slot].pages[number] is not :empty { @empty_count += 1 }
+  if @is_merged(slot, number) { @merges_dropped += 1 }
+  if @guests[slot].pages[number].is_last_user(@copies) { @paused = none }
+  @guests[slot].pages[number].discard(edit @copies)
 }
 
 pub fn Memory.set_sharing(edit self, slot: Size, sharing: Sharing) {
@@ -421,9 +424,19 @@ pub spec fn Memory.keeps_other_guests(self, before: Memory, slot: Int) -> Bool {
 }
 
 pub spec fn Memory.keeps_other_pages(self, before: Memory, slot: Int, number: Int) -> Bool {
+  @keeps_pages_outside(before, slot, number, number + 1)
+}
+
+pub spec fn Memory.keeps_pages_outside(
+  self,
+  before: Memory,
+  slot: Int,
+  first: Int,
+  end: Int,
+) -> Bool {
   @has_guests_of(before) and every s: Int {
     every n: Int {
-      if before.has_page(s, n) and not (s == slot and n == number) {
+      if before.has_page(s, n) and not (s == slot and first <= n < end) {
         identical(@guests[s].pages[n], before.guests[s].pages[n])
           and @contents(s, n) == before.contents(s, n)
       }

@@ -114,6 +114,23 @@ pub fn Page.write(edit self, edit copies: Copies, offset: Size, bytes: [u8]) {
   own.history.note_write()
 }
 
+// Makes the page empty. That frees its memory, unless other pages share it.
+pub fn Page.discard(edit self, edit copies: Copies) {
+  proved require @is_counted_in(copies)
+  claim self is :empty
+  claim if has_true_checksums(old copies) { has_true_checksums(copies) }
+  claim others_are_untouched(old self, old copies, self, copies)
+  claim memory(self, copies)
+    == memory(old self, old copies)
+      - Int(old self is not :empty and not (old self).has_twin(old copies))
+  claim copies.count < old copies.count or copies.keeps_spots(old copies)
+  claim never panics
+  claim terminates
+
+  if self is :settled(id) { _ = copies.release(id) }
+  self = :empty
+}
+
 // Visits the page, and does at most `budget` units of work. If that isn't enough, nothing changes,
 // but a search that got partway is `:paused` at the spot to pass as the next visit's `start`.
 pub fn Page.visit(edit self, edit copies: Copies, budget: Int, start: Spot = Spot.top()) -> Visit {

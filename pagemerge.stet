@@ -77,7 +77,7 @@ pub data Stats {
   merges: Size,
   // Merges that a write has undone.
   merges_undone: Size,
-  // Merges that ended because a guest was removed, or its owner stopped allowing sharing.
+  // Merges that ended because a guest was removed, stopped allowing sharing or discarded a page.
   merges_dropped: Size,
 }
 
@@ -273,6 +273,36 @@ pub fn Host.write(edit self, id: GuestId, address: Int, bytes: [u8]) fails Probl
   }
 }
 
+// Empties the pages that are wholly inside a range of bytes, and leaves the rest as they are.
+// Returns the pages of memory that this freed, which leaves out any that other pages still share.
+pub fn Host.discard(edit self, id: GuestId, address: Int, size: Int) -> Size fails Problem {
+  claim succeeds == (size >= 0 and (old self).has_range(id, address, size))
+  claim if fails {
+    identical(self, old self)
+  } else {
+    @is_after_discard(old self, id, address, size)
+      and result == (old @memory).held_pages() - @memory.held_pages()
+  }
+
+  claim every other: GuestId { other == id or @keeps(old self, other) }
+  claim @memory.counts_losses_as_dropped(old @memory)
+
+  // However guests discard between steps, they can't keep a pass from ending.
+  claim @left_in_pass() <= (old self).left_in_pass()
+  claim never panics
+  claim terminates
+
+  @check_range(id, address, size)
+
+  first = address.ceil_div(page_size)
+  end = (address + size) / page_size
+  if first >= end { return 0 }
+
+  held = @memory.resident_pages()
+  @memory.discard(id.slot, first, end)
+  held - @memory.resident_pages()
+}
+
 // Whether the page that holds `address` shares its bytes with another.
 pub fn Host.is_merged(self, id: GuestId, address: Int) -> Bool fails Problem {
   claim succeeds == @has_range(id, address, 1)
@@ -426,8 +456,9 @@ fn Host.slot_of(self, id: GuestId) -> Size fails Problem {
   fail :no_such_guest
 }
 
-fn Host.check_range(self, id: GuestId, address: Int, size: Size) fails Problem {
-  if not 0 <= address <= @memory_size(id) - size { fail :out_of_range }
+fn Host.check_range(self, id: GuestId, address: Int, size: Int) fails Problem {
+  end = @memory_size(id)
+  if size < 0 or not 0 <= address <= end - size { fail :out_of_range }
 }
 
 // Returns the page number, offset and size of the part of a range that lies in its first page.
@@ -549,6 +580,22 @@ pub spec fn Host.is_after_write(self, before: Host, id: GuestId, start: Int, byt
         @byte(id, address) == before.byte(id, address)
       }
     }
+}
+
+// Whether the pages wholly inside a range are empty, and the guest's others have the same bytes and
+// are as close to merging.
+pub spec fn Host.is_after_discard(self, before: Host, id: GuestId, start: Int, size: Int) -> Bool {
+  @memory.has_guests_of(before.memory) and every address in 0..before.size_of(id) {
+    page_start = address - address % page_size
+    if start <= page_start and page_start + page_size <= start + size {
+      @is_empty(id, address) and @byte(id, address) == 0
+    } else {
+      @byte(id, address) == before.byte(id, address)
+        and @is_empty(id, address) == before.is_empty(id, address)
+        and @is_written(id, address) == before.is_written(id, address)
+        and @passes_left(id, address) == before.passes_left(id, address)
+    }
+  }
 }
 
 // Where the latest step stopped, before any return to the start.

@@ -127,6 +127,7 @@ test "a search goes down a level in each of the smallest steps, while guests com
   for _ in 0..4 {
     expect host.scan(min_budget) == Step { work: min_budget }
     busy = add_guest(edit host, "ab")
+    expect host.discard(busy, 0, page_size) == 1
     host.set_sharing(busy, :refused)
     host.remove_guest(busy)
   }
@@ -140,20 +141,27 @@ test "a paused search still finds its twin when any other copy leaves the tree" 
   for _ in 0..each(1..5) { _ = host.scan(min_budget) }
 
   // The twin is the guest's last page.
-  host.write(guest, each(0..fewest_pages(5) - 1) * page_size, "x")
+  address = each(0..fewest_pages(5) - 1) * page_size
+  if each(true, false) {
+    host.write(guest, address, "x")
+  } else {
+    expect host.discard(guest, address, page_size) == 1
+  }
+
   run_passes(edit host, 1, min_budget)
   expect host.is_merged(late, 0)
 }
 
-test "a paused search merges nothing if either twin is written, withdrawn or replaced" {
+test "a paused search merges nothing if either twin is written, withdrawn, discarded or replaced" {
   var host = Host.new()
   (late, guest) = add_deepest_twin(edit host, 5)
   for _ in 0..4 { _ = host.scan(min_budget) }
 
   owner = each(late, guest)
-  match each(0..3) {
+  match each(0..4) {
     0 => host.write(owner, host.memory_size(owner) - 1, [0])
     1 => host.set_sharing(owner, :refused)
+    2 => _ = host.discard(owner, host.memory_size(owner) - page_size, page_size)
     else => {
       host.remove_guest(owner)
       _ = host.add_guest(1, :allowed)

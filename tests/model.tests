@@ -12,9 +12,17 @@ type PageNumber = Int where 0 <= it < pages_each
 // There are few contents so that twins are common, and all of them have one checksum.
 type Content = Int where 0 <= it < 3
 
+// A place that's at the edge of a page, or one byte to either side.
+type Edge { number: Int, nudge: Int } where 0 <= number <= pages_each and -1 <= nudge <= 1
+
+fn Edge.address(self) -> Int {
+  (@number * page_size + @nudge).clamp(0, pages_each * page_size)
+}
+
 type Action =
   | fill(Who, PageNumber, Content)
   | poke_across(Who, PageNumber, Bool)
+  | discard(Who, Edge, Edge)
   | scan(u8)
   | finish_pass
   | set_sharing(Who, Sharing)
@@ -52,6 +60,8 @@ fn World.act(edit self, action: Action) {
   match action {
     :fill(who, number, content) => @write(who, number * page_size, colliding_page(u64(content)))
     :poke_across(who, number, bit) => @write(who, max(number * page_size - 1, 0), [u8(Int(bit)); 2])
+    :discard(who, a, b) =>
+      @discard(who, min(a.address(), b.address()), max(a.address(), b.address()))
     :scan(extra) => _ = @scan(min_budget + Int(extra))
     :finish_pass => while not @scan(default_budget) {}
     :set_sharing(who, sharing) => {
@@ -77,6 +87,20 @@ fn World.write(edit self, who: Who, address: Int, bytes: [u8]) {
   }
 
   @undone += saved_before - @saved_pages()
+}
+
+fn World.discard(edit self, who: Who, start: Int, end: Int) {
+  held_before = @held_pages()
+  edit guest = @guests[who]
+  freed = @host.discard(guest.id, start, end - start)
+  for number in 0..pages_each {
+    if start <= number * page_size and (number + 1) * page_size <= end {
+      guest.memory[number * page_size..(number + 1) * page_size].fill(0)
+      guest.ages[number] = :empty
+    }
+  }
+
+  expect freed == held_before - @held_pages()
 }
 
 // Returns whether the step finished a pass.
@@ -117,6 +141,8 @@ fn World.merged_pages(self) -> List<[u8]> {
 fn World.empty_pages(self) -> Int { @guests.sum(guest => guest.ages.count(age => age is :empty)) }
 
 fn World.saved_pages(self) -> Int { duplicates(@merged_pages()) }
+
+fn World.held_pages(self) -> Int { guest_count * pages_each - @empty_pages() - @saved_pages() }
 
 // Counts the pages that are equal to an earlier one.
 fn duplicates(pages: [[u8]]) -> Int {
@@ -160,6 +186,10 @@ test "a host agrees with plain memory" (actions: List<Action>, extra_budget: u8)
   world.check_that_it_settles(min_budget + Int(extra_budget))
 }
 
+fn any_edge(edit rng: random.Rng) -> Edge {
+  Edge { number: rng.below(pages_each + 1), nudge: rng.below(3) - 1 }
+}
+
 // Generated lists are short, and seldom scan enough for a page to be merged many times over.
 test "a host agrees with plain memory over a long run" {
   var world = World.new(), rng = random.new(each(0..3))
@@ -172,6 +202,7 @@ test "a host agrees with plain memory over a long run" {
       3..=4 => :poke_across(who, rng.below(pages_each), rng.chance(0.5))
       5..=12 => :fill(who, rng.below(pages_each), rng.below(3))
       13..=15 => :finish_pass
+      16..=17 => :discard(who, any_edge(edit rng), any_edge(edit rng))
       else => :scan(u8(rng.below(256)))
     })
   }
