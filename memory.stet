@@ -266,6 +266,21 @@ pub fn Memory.resident_pages(self) -> Int {
   @page_count - @empty_count - (@merges - @merges_undone - @merges_dropped)
 }
 
+// Returns how many more pages would be held after a write to each page in `first..end`.
+pub fn Memory.pages_to_write(self, slot: Size, first: Size, end: Size) -> Int {
+  proved require slot < @guests.size and first <= end <= @guests[slot].pages.size
+
+  pages = @guests[slot].pages[first..end]
+  pages.count(held => held is :empty) + page.count_merges(pages, @copies)
+}
+
+// Returns how many more pages would be held after a guest refused sharing.
+pub fn Memory.pages_to_refuse(self, slot: Size) -> Int {
+  proved require slot < @guests.size
+
+  page.count_merges(@guests[slot].pages, @copies)
+}
+
 // The claims are written in terms of these definitions, which are never compiled.
 
 spec fn pages_pointing_at(guests: [Guest], id: CopyId) -> Int {

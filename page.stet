@@ -205,6 +205,24 @@ fn OwnPage.pass_over(edit self, budget: Int) -> Visit {
   Visit { outcome: :changing, work: look_cost + page_cost }
 }
 
+// Returns the merges that would end if all of these pages were separated, each of which takes a
+// page of memory. The last user of a copy ends none, since it gets the copy's own memory.
+pub fn count_merges(pages: [Page], copies: Copies) -> Size {
+  proved require every page in pages { page.is_counted_in(copies) }
+
+  var leavers = Map<CopyId, Int>(), merges = 0
+  for page in pages {
+    :settled(id) = page else continue
+    left_before = leavers.get(id) else 0
+    if copies.users(id) > left_before + 1 {
+      leavers[id] = left_before + 1
+      merges += 1
+    }
+  }
+
+  merges
+}
+
 // The claims are written in terms of these definitions, which are never compiled.
 
 // The checksums, walks down the tree and comparisons of two pages that a call has really made.

@@ -32,6 +32,9 @@ claim default_budget >= page.max_search_cost
 
 pub type Budget = Int where it >= min_budget
 
+// The most pages of memory that a Host may hold. Bookkeeping isn't counted.
+pub type Limit = Int where it >= 0
+
 // Whether a guest's owner lets its pages be merged, with each other or with those of other guests.
 pub type Sharing = memory.Sharing
 
@@ -43,7 +46,7 @@ pub type GuestId { slot: Size, serial: Size }
 
 pub GuestId is Equal
 
-pub type Problem = no_such_guest | out_of_range | too_many_pages
+pub type Problem = no_such_guest | out_of_range | too_many_pages | out_of_memory
 
 Problem is Shown {
   fn text(self) -> Text {
@@ -51,6 +54,7 @@ Problem is Shown {
       :no_such_guest => "there is no such guest"
       :out_of_range => "that is outside the guest's memory"
       :too_many_pages => "a host can't have more than {max_pages} pages"
+      :out_of_memory => "out of memory"
     }
   }
 }
@@ -74,6 +78,8 @@ pub data Stats {
   resident_pages: Int,
   // The guests' pages that hold no memory. They don't count as saved.
   empty_pages: Size = 0,
+  // The most that `resident_pages` may be.
+  limit: Limit? = none,
   merges: Size,
   // Merges that a write has undone.
   merges_undone: Size,
@@ -97,6 +103,7 @@ pub unique type Host {
   memory: Memory = Memory.new(),
   next_serial: Size = 0,
   cursor: Cursor = Cursor {},
+  limit: Limit? = none,
 }
   // Nothing that a guest does can send the scanner back, and so keep it from the pages ahead.
   claim every pub method except [scan] { @cursor == old @cursor }
@@ -118,6 +125,12 @@ pub fn Host.new() -> Host {
   claim terminates
 
   Host {}
+}
+
+// Sets the most pages of memory that the Host may hold, or removes the limit if it's none.
+pub fn Host.set_limit(edit self, limit: Limit?) fails Problem {
+  if limit is some(pages) and @memory.resident_pages() > pages { fail :out_of_memory }
+  @limit = limit
 }
 
 // Adds a guest whose memory is all zeros. Its pages are allocated at once, unless it's `:empty`.
@@ -154,6 +167,7 @@ pub fn Host.add_guest(
   claim terminates
 
   if page_count > max_pages - @memory.page_count { fail :too_many_pages }
+  if backing is :full { @check_room(() => page_count) }
 
   serial = @next_serial
   @next_serial = counter.one_more(serial)
@@ -189,7 +203,9 @@ pub fn Host.set_sharing(edit self, id: GuestId, sharing: Sharing) fails Problem 
   claim never panics
   claim terminates
 
-  @memory.set_sharing(@slot_of(id), sharing)
+  slot = @slot_of(id)
+  if sharing is :refused { @check_room(() => @memory.pages_to_refuse(slot)) }
+  @memory.set_sharing(slot, sharing)
 }
 
 // Returns the number of bytes in a guest's memory.
@@ -250,6 +266,11 @@ pub fn Host.write(edit self, id: GuestId, address: Int, bytes: [u8]) fails Probl
   claim terminates
 
   @check_range(id, address, bytes.size)
+  if bytes.is_empty() { return }
+
+  first = address / page_size
+  end = (address + bytes.size).ceil_div(page_size)
+  @check_room(() => @memory.pages_to_write(id.slot, first, end))
 
   var done = 0
   while done < bytes.size {
@@ -445,6 +466,7 @@ pub fn Host.stats(self) -> Stats {
     guest_pages: @memory.page_count,
     resident_pages: @memory.resident_pages(),
     empty_pages: @memory.empty_count,
+    limit: @limit,
     merges: @memory.merges,
     merges_undone: @memory.merges_undone,
     merges_dropped: @memory.merges_dropped,
@@ -459,6 +481,11 @@ fn Host.slot_of(self, id: GuestId) -> Size fails Problem {
 fn Host.check_range(self, id: GuestId, address: Int, size: Int) fails Problem {
   end = @memory_size(id)
   if size < 0 or not 0 <= address <= end - size { fail :out_of_range }
+}
+
+// The pages that a call needs are only counted if there's a limit.
+fn Host.check_room(self, needed: fn() -> Int) fails Problem {
+  if @limit is some(limit) and needed() > limit - @memory.resident_pages() { fail :out_of_memory }
 }
 
 // Returns the page number, offset and size of the part of a range that lies in its first page.

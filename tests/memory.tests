@@ -60,4 +60,5 @@ test "each problem says what went wrong" {
   expect "{pagemerge.Problem.no_such_guest}" == "there is no such guest"
   expect "{pagemerge.Problem.out_of_range}" == "that is outside the guest's memory"
   expect "{pagemerge.Problem.too_many_pages}" == "a host can't have more than 4294967295 pages"
+  expect "{pagemerge.Problem.out_of_memory}" == "out of memory"
 }
