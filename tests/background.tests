@@ -5,10 +5,39 @@ import ./helpers { bytes_at }
 
 type Machine { host: Host }
 
-shared port Memory = Machine { start, store, load, scan, saved_pages }
+shared port Memory = Machine {
+  start,
+  start_empty,
+  store,
+  try_fill,
+  discard,
+  load,
+  scan,
+  saved_pages,
+}
 
 fn Machine.start(edit self) -> GuestId {
   @host.add_guest(3, :allowed) catch _ { panic("no room") }
+}
+
+fn Machine.start_empty(edit self) -> GuestId {
+  @host.add_guest(3, :allowed, :empty) catch e { panic("{e}") }
+}
+
+// Returns false if there isn't the memory to fill all of the guest's pages.
+fn Machine.try_fill(edit self, guest: GuestId, byte: u8) -> Bool {
+  @host.write(guest, 0, List.filled(3 * page_size, byte)) catch e {
+    if e is :out_of_memory { return false }
+    panic("{e}")
+  }
+
+  stats = @host.stats()
+  expect stats.limit is some(limit) and stats.resident_pages <= limit
+  true
+}
+
+fn Machine.discard(edit self, guest: GuestId) {
+  _ = @host.discard(guest, 0, 3 * page_size) catch e { panic("{e}") }
 }
 
 fn Machine.store(edit self, guest: GuestId, number: Int, byte: u8) {
@@ -51,4 +80,38 @@ test "guests read their own bytes while a scanner runs beside them"
 
   // All twelve pages ended up the same.
   expect Memory.saved_pages() == 11
+}
+
+// Waits for room, uses it for a while and gives it back. Returns how often it was refused.
+fn borrow_memory(byte: u8) -> Int {
+  guest = Memory.start_empty()
+  var refusals = 0
+  while not Memory.try_fill(guest, byte) {
+    for number in 0..3 { expect Memory.load(guest, number) == 0 }
+    refusals += 1
+    _ = tasks.sleep(1ms)
+  }
+
+  _ = tasks.sleep(20ms)
+  for number in 0..3 { expect Memory.load(guest, number) == byte }
+  Memory.discard(guest)
+  for number in 0..3 { expect Memory.load(guest, number) == 0 }
+  refusals
+}
+
+fn small_machine() -> Machine {
+  var host = Host.new()
+  host.set_limit(4) catch e { panic("{e}") }
+  Machine { host }
+}
+
+test "guests that don't all fit get their turns, as others merge and discard"
+    with Memory = small_machine() {
+  (_, refusals) = tasks.all(
+    () => run_scanner(),
+    () => tasks.map([u8(1), 1, 2, 2, 3], byte => borrow_memory(byte)),
+  )
+
+  // Only the first found room at once.
+  expect refusals.count(count => count == 0) == 1
 }

@@ -1,5 +1,6 @@
 // Runs a Host beside plain memory that shares nothing, and checks every rule after every action.
-import pagemerge { Backing, GuestId, Host, Sharing, default_budget, min_budget, page_size }
+// A second Host repeats each call, under the tightest limit that it should fit in.
+import pagemerge { Backing, GuestId, Host, Problem, Sharing, default_budget, min_budget, page_size }
 import random
 import ./helpers { bytes_at, colliding_page, run_passes }
 
@@ -22,6 +23,7 @@ fn Edge.address(self) -> Int {
 type Action =
   | fill(Who, PageNumber, Content)
   | poke_across(Who, PageNumber, Bool)
+  | write_zeros(Who, Edge, Edge)
   | discard(Who, Edge, Edge)
   | scan(u8)
   | finish_pass
@@ -34,11 +36,24 @@ type Age = empty | written | visited | seen_in_an_earlier_pass | old_enough
 
 type Plain { id: GuestId, sharing: Sharing, memory: List<u8>, ages: List<Age> }
 
-type World { host: Host, guests: List<Plain>, merges: Int = 0, undone: Int = 0 }
+type World {
+  host: Host,
+  tight: Host,
+  guests: List<Plain> = [],
+  merges: Int = 0,
+  undone: Int = 0,
+  refusals: Int = 0,
+}
 
-fn start_guest(edit host: Host, sharing: Sharing, backing: Backing) -> Plain {
+fn World.start_guest(edit self, sharing: Sharing, backing: Backing) -> Plain {
+  id = @host.add_guest(pages_each, sharing, backing)
+  @repeat(host => {
+    added = host.add_guest(pages_each, sharing, backing)
+    expect added == id
+  })
+
   Plain {
-    id: host.add_guest(pages_each, sharing, backing),
+    id,
     sharing,
     memory: List.filled(pages_each * page_size, u8(0)),
     ages: List.filled(pages_each, if backing is :full { Age.written } else { Age.empty }),
@@ -46,12 +61,36 @@ fn start_guest(edit host: Host, sharing: Sharing, backing: Backing) -> Plain {
 }
 
 fn World.new() -> World {
-  var host = Host.new(), guests = List<Plain>()
+  var world = World { host: Host.new(), tight: Host.new() }
   for who in 0..guest_count {
-    guests.push(start_guest(edit host, :allowed, if who == 0 { :empty } else { :full }))
+    guest = world.start_guest(:allowed, if who == 0 { :empty } else { :full })
+    world.guests.push(guest)
   }
 
-  World { host, guests }
+  world
+}
+
+// The Host with no limit has just made this call, and so shows how many pages it really takes.
+fn World.repeat(edit self, call: fn(edit Host) fails Problem) {
+  held = @tight.stats().resident_pages
+  needed = @host.stats().resident_pages
+  if needed > held {
+    @tight.set_limit(needed - 1)
+    before = @tight.stats()
+    expect call(edit @tight) fails :out_of_memory
+    expect @tight.stats() == before
+    for guest in @guests {
+      // A guest that's being restarted has gone.
+      size = @tight.memory_size(guest.id) catch :no_such_guest { continue }
+      expect bytes_at(@tight, guest.id, 0, size) == guest.memory
+    }
+
+    @refusals += 1
+  }
+
+  @tight.set_limit(max(held, needed))
+  call(edit @tight)
+  expect pagemerge.Stats { ..@tight.stats(), limit: none } == @host.stats()
 }
 
 fn Plain.page(self, number: Int) -> [u8] { @memory.chunk(number, page_size) }
@@ -60,17 +99,26 @@ fn World.act(edit self, action: Action) {
   match action {
     :fill(who, number, content) => @write(who, number * page_size, colliding_page(u64(content)))
     :poke_across(who, number, bit) => @write(who, max(number * page_size - 1, 0), [u8(Int(bit)); 2])
+    :write_zeros(who, a, b) => @write(
+      who,
+      min(a.address(), b.address()),
+      List.filled((a.address() - b.address()).abs(), u8(0)),
+    )
     :discard(who, a, b) =>
       @discard(who, min(a.address(), b.address()), max(a.address(), b.address()))
     :scan(extra) => _ = @scan(min_budget + Int(extra))
     :finish_pass => while not @scan(default_budget) {}
     :set_sharing(who, sharing) => {
-      @host.set_sharing(@guests[who].id, sharing)
+      id = @guests[who].id
+      @host.set_sharing(id, sharing)
+      @repeat(host => host.set_sharing(id, sharing))
       @guests[who].sharing = sharing
     }
     :restart(who, sharing, backing) => {
-      @host.remove_guest(@guests[who].id)
-      @guests[who] = start_guest(edit @host, sharing, backing)
+      id = @guests[who].id
+      @host.remove_guest(id)
+      @repeat(host => host.remove_guest(id))
+      @guests[who] = @start_guest(sharing, backing)
     }
   }
 
@@ -79,8 +127,12 @@ fn World.act(edit self, action: Action) {
 
 fn World.write(edit self, who: Who, address: Int, bytes: [u8]) {
   saved_before = @saved_pages()
+  id = @guests[who].id
+  @host.write(id, address, bytes)
+  @repeat(host => host.write(id, address, bytes))
+  if bytes.is_empty() { return }
+
   edit guest = @guests[who]
-  @host.write(guest.id, address, bytes)
   guest.memory[address..address + bytes.size].copy_from(bytes)
   for number in address / page_size..=(address + bytes.size - 1) / page_size {
     guest.ages[number] = :written
@@ -91,8 +143,11 @@ fn World.write(edit self, who: Who, address: Int, bytes: [u8]) {
 
 fn World.discard(edit self, who: Who, start: Int, end: Int) {
   held_before = @held_pages()
+  id = @guests[who].id
+  freed = @host.discard(id, start, end - start)
+  @repeat(host => { expect host.discard(id, start, end - start) == freed })
+
   edit guest = @guests[who]
-  freed = @host.discard(guest.id, start, end - start)
   for number in 0..pages_each {
     if start <= number * page_size and (number + 1) * page_size <= end {
       guest.memory[number * page_size..(number + 1) * page_size].fill(0)
@@ -107,6 +162,7 @@ fn World.discard(edit self, who: Who, start: Int, end: Int) {
 fn World.scan(edit self, budget: Int) -> Bool {
   saved_before = @saved_pages()
   step = @host.scan(budget)
+  @repeat(host => { expect host.scan(budget) == step })
   expect step.work <= budget and step.merged == @saved_pages() - saved_before
   @merges += step.merged
   for edit guest in @guests {
@@ -155,6 +211,7 @@ fn World.check(self) {
   merged = @merged_pages()
   for guest in @guests {
     expect bytes_at(@host, guest.id, 0, guest.memory.size) == guest.memory
+    expect bytes_at(@tight, guest.id, 0, guest.memory.size) == guest.memory
     for number in 0..pages_each {
       if not @host.is_merged(guest.id, number * page_size) { continue }
       expect guest.sharing is :allowed and guest.ages[number] is :old_enough
@@ -203,10 +260,11 @@ test "a host agrees with plain memory over a long run" {
       5..=12 => :fill(who, rng.below(pages_each), rng.below(3))
       13..=15 => :finish_pass
       16..=17 => :discard(who, any_edge(edit rng), any_edge(edit rng))
+      18 => :write_zeros(who, any_edge(edit rng), any_edge(edit rng))
       else => :scan(u8(rng.below(256)))
     })
   }
 
-  expect world.undone > 20
+  expect world.undone > 20 and world.refusals > 20
   world.check_that_it_settles(each(min_budget, default_budget))
 }
