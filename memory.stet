@@ -109,11 +109,35 @@ pub fn Memory.remove_guest(edit self, slot: Size) {
   claim never panics
   claim terminates
 
-  size = @guests[slot].pages.size
-  @discard(slot, 0, size)
+  while not @guests[slot].pages.is_empty() {
+    decreases @guests[slot].pages.size
+
+    @drop_last_page(slot)
+  }
+
   @guests[slot] = Guest { serial: none, sharing: :refused, pages: [] }
-  @page_count -= size
-  @empty_count -= size
+}
+
+fn Memory.drop_last_page(edit self, slot: Size) {
+  proved require @has_page(slot, 0)
+  claim @guests.size == old @guests.size and @keeps_other_guests(old self, slot)
+  claim @guests[slot].pages.size == (old @guests)[slot].pages.size - 1
+  claim @counts_losses_as_dropped(old self)
+  claim never panics
+  claim terminates
+
+  prove @guests[slot].pages[@guests[slot].pages.size - 1].is_counted_in(@copies)
+  last = @guests[slot].pages.pop() else panic("the guest has a page")
+  if last.is_merged(@copies) { @merges_dropped += 1 }
+  if last.is_last_user(@copies) { @paused = none }
+  if last is :settled(id) { _ = @copies.release(id) }
+  if last is :empty { @empty_count -= 1 }
+  @page_count -= 1
+  prove every id: CopyId {
+    @copies.user_count(id) == 0 or @copies.contents(id) == (old @copies).contents(id)
+  }
+
+  proof all_are_counted(@guests, @copies)
 }
 
 // Makes the pages in `first..end` empty.
