@@ -84,6 +84,7 @@ pub fn Memory.add_guest(
 
   claim result == old @guests.size or (old @guests)[result].serial is none
   claim @keeps_other_guests(old self, result)
+  claim @held_pages() == (old self).held_pages() + if backing is :full { page_count } else { 0 }
   claim @has_counted(old self, merged: 0, undone: 0, dropped: 0)
   claim never panics
   claim terminates
@@ -105,7 +106,7 @@ pub fn Memory.remove_guest(edit self, slot: Size) {
   proved require slot < @guests.size
   claim @guests.size == old @guests.size and @guests[slot].serial is none
   claim @keeps_other_guests(old self, slot)
-  claim @counts_losses_as_dropped(old self)
+  claim @counts_losses_as_dropped(old self) and @held_pages() <= (old self).held_pages()
   claim never panics
   claim terminates
 
@@ -122,7 +123,7 @@ fn Memory.drop_last_page(edit self, slot: Size) {
   proved require @has_page(slot, 0)
   claim @guests.size == old @guests.size and @keeps_other_guests(old self, slot)
   claim @guests[slot].pages.size == (old @guests)[slot].pages.size - 1
-  claim @counts_losses_as_dropped(old self)
+  claim @counts_losses_as_dropped(old self) and @held_pages() <= (old self).held_pages()
   claim never panics
   claim terminates
 
@@ -161,10 +162,15 @@ fn Memory.discard_page(edit self, slot: Size, number: Size) {
   claim never panics
   claim terminates
 
-  if @guests[slot].pages[number] is not :empty { @empty_count += 1 }
   if @is_merged(slot, number) { @merges_dropped += 1 }
+  if @guests[slot].pages[number] is not :empty { @empty_count += 1 }
   if @guests[slot].pages[number].is_last_user(@copies) { @paused = none }
   @guests[slot].pages[number].discard(edit @copies)
+  prove every id: CopyId {
+    @copies.user_count(id) == 0 or @copies.contents(id) == (old @copies).contents(id)
+  }
+
+  proof all_are_counted(@guests, @copies)
 }
 
 pub fn Memory.set_sharing(edit self, slot: Size, sharing: Sharing) {
@@ -172,6 +178,7 @@ pub fn Memory.set_sharing(edit self, slot: Size, sharing: Sharing) {
   claim @guests.size == old @guests.size and @keeps_other_guests(old self, slot)
   claim @guests[slot].sharing == sharing and @keeps_guest_memory(old self, slot)
   claim @counts_losses_as_dropped(old self)
+  claim @held_pages() == (old self).held_pages() + (old self).cost_of_sharing(slot, sharing)
   claim if sharing is :allowed {
     @saved_pages() == (old self).saved_pages() and @keeps_progress(old self, slot)
   }
@@ -186,8 +193,12 @@ pub fn Memory.set_sharing(edit self, slot: Size, sharing: Sharing) {
       invariant every s: Int { @keeps_writes_marked(old self, s) }
       invariant every s: Int { s == slot or @keeps_progress(old self, s) }
       invariant every done in 0..number { @guests[slot].pages[done] is not :settled(_) }
+      invariant @has_separated(old self, slot, 0, number)
+      invariant @held_pages() == (old self).held_pages() + (old self).merges_in(slot, 0, number)
 
+      spec before = self
       @separate(slot, number)
+      proof one_more_is_separated(old self, before, self, slot, 0, number)
     }
   }
 
@@ -196,7 +207,8 @@ pub fn Memory.set_sharing(edit self, slot: Size, sharing: Sharing) {
 
 fn Memory.separate(edit self, slot: Size, number: Size) {
   proved require @has_page(slot, number)
-  claim @guests[slot].pages[number] is not :settled(_)
+  claim @guests[slot].pages[number] is not :settled(_) and @has_left_copy(old self, slot, number)
+  claim @held_pages() == (old self).held_pages() + Int((old self).has_twin(slot, number))
   claim @is_empty(slot, number) == (old self).is_empty(slot, number)
   claim if (old self).is_written(slot, number) { @is_written(slot, number) }
   claim @contents(slot, number) == (old self).contents(slot, number)
@@ -240,12 +252,15 @@ pub fn Memory.write(edit self, slot: Size, number: Size, offset: Size, bytes: [u
   claim @keeps_other_pages(old self, slot, number)
   claim @merges == old @merges and @merges_dropped == old @merges_dropped
   claim @merges_undone == old @merges_undone + Int(had_twin)
+  claim @held_pages()
+    == (old self).held_pages() + Int(had_twin) + Int((old self).is_empty(slot, number))
+  claim @has_left_copy(old self, slot, number)
   claim @prolongs_no_search(old self)
   claim never panics
   claim terminates
 
-  if @guests[slot].pages[number] is :empty { @empty_count -= 1 }
   if @is_merged(slot, number) { @merges_undone += 1 }
+  if @guests[slot].pages[number] is :empty { @empty_count -= 1 }
   if @guests[slot].pages[number].is_last_user(@copies) { @paused = none }
   @guests[slot].pages[number].write(edit @copies, offset, bytes)
 }
@@ -293,6 +308,9 @@ pub fn Memory.resident_pages(self) -> Int {
 // Returns how many more pages would be held after a write to each page in `first..end`.
 pub fn Memory.pages_to_write(self, slot: Size, first: Size, end: Size) -> Int {
   proved require slot < @guests.size and first <= end <= @guests[slot].pages.size
+  claim result == @cost_of_writing(slot, first, end)
+  claim never panics
+  claim terminates
 
   pages = @guests[slot].pages[first..end]
   pages.count(held => held is :empty) + page.count_merges(pages, @copies)
@@ -301,6 +319,9 @@ pub fn Memory.pages_to_write(self, slot: Size, first: Size, end: Size) -> Int {
 // Returns how many more pages would be held after a guest refused sharing.
 pub fn Memory.pages_to_refuse(self, slot: Size) -> Int {
   proved require slot < @guests.size
+  claim result == @cost_of_sharing(slot, :refused)
+  claim never panics
+  claim terminates
 
   page.count_merges(@guests[slot].pages, @copies)
 }
@@ -323,6 +344,48 @@ pub spec fn empty_pages(guests: [Guest]) -> Int {
 pub spec fn Memory.held_pages(self) -> Int { own_pages(@guests) + @copies.count }
 
 pub spec fn Memory.saved_pages(self) -> Int { @page_count - empty_pages(@guests) - @held_pages() }
+
+spec fn Memory.pages_in(self, slot: Int, first: Int, end: Int) -> [Page] {
+  if 0 <= slot < @guests.size and 0 <= first <= end <= @guests[slot].pages.size {
+    @guests[slot].pages[first..end]
+  } else {
+    []
+  }
+}
+
+spec fn Memory.merges_in(self, slot: Int, first: Int, end: Int) -> Int {
+  page.merges_in(@pages_in(slot, first, end), @copies)
+}
+
+// How many more pages are held after a write to each page in `first..end`.
+pub spec fn Memory.cost_of_writing(self, slot: Int, first: Int, end: Int) -> Int {
+  opaque
+  @pages_in(slot, first, end).count(held => held is :empty) + @merges_in(slot, first, end)
+}
+
+// How many more pages are held after a guest's permission is set.
+pub spec fn Memory.cost_of_sharing(self, slot: Int, sharing: Sharing) -> Int {
+  if sharing is :allowed or not 0 <= slot < @guests.size { return 0 }
+  @merges_in(slot, 0, @guests[slot].pages.size)
+}
+
+// Whether the copies have lost this page as a user, and no other.
+pub spec fn Memory.has_left_copy(self, before: Memory, slot: Int, number: Int) -> Bool {
+  opaque
+  before.has_page(slot, number) and every id: CopyId {
+    @copies.user_count(id)
+      == before.copies.user_count(id) - Int(before.guests[slot].pages[number].points_at(id))
+  }
+}
+
+// Whether the pages in `first..end` have left their copies, and no other page has changed.
+pub spec fn Memory.has_separated(self, before: Memory, slot: Int, first: Int, end: Int) -> Bool {
+  opaque
+  @keeps_pages_outside(before, slot, first, end) and every id: CopyId {
+    @copies.user_count(id)
+      == before.copies.user_count(id) - page.users_in(before.pages_in(slot, first, end), id)
+  }
+}
 
 pub spec fn Memory.has_counted(
   self,

@@ -209,9 +209,18 @@ fn OwnPage.pass_over(edit self, budget: Int) -> Visit {
 // page of memory. The last user of a copy ends none, since it gets the copy's own memory.
 pub fn count_merges(pages: [Page], copies: Copies) -> Size {
   proved require every page in pages { page.is_counted_in(copies) }
+  claim result == merges_in(pages, copies)
+  claim never panics
+  claim terminates
 
   var leavers = Map<CopyId, Int>(), merges = 0
-  for page in pages {
+  for at, page in pages {
+    invariant merges == merges_in(pages[..at], copies)
+    invariant every other: CopyId {
+      (leavers.get(other) else 0)
+        == min(users_in(pages[..at], other), max(copies.user_count(other) - 1, 0))
+    }
+
     :settled(id) = page else continue
     left_before = leavers.get(id) else 0
     if copies.users(id) > left_before + 1 {
@@ -279,6 +288,18 @@ pub spec fn has_true_checksums(copies: Copies) -> Bool {
 spec fn true_checksum(bytes: [u8]) -> u64 {
   opaque
   xxh.xxh64_spec(bytes, 0)
+}
+
+pub spec fn users_in(pages: [Page], id: CopyId) -> Int { pages.count(page => page.points_at(id)) }
+
+// The pages that still have a twin when their turn comes, if these are separated in order.
+pub spec fn merges_in(pages: [Page], copies: Copies) -> Int {
+  claim 0 <= result <= pages.size
+
+  last = pages.last() else return 0
+  earlier = pages[..pages.size - 1]
+  merges_in(earlier, copies)
+    + Int(last is :settled(id) and copies.user_count(id) - users_in(earlier, id) > 1)
 }
 
 // The pages of memory that this page and all the copies hold between them.

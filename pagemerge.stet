@@ -105,6 +105,9 @@ pub unique type Host {
   cursor: Cursor = Cursor {},
   limit: Limit? = none,
 }
+  // It never holds more pages than its limit, which only `set_limit` changes.
+  claim if @limit is some(limit) { @memory.held_pages() <= limit }
+  claim every pub method except [set_limit] { @limit == old @limit }
   // Nothing that a guest does can send the scanner back, and so keep it from the pages ahead.
   claim every pub method except [scan] { @cursor == old @cursor }
   claim @cursor.slot <= @memory.guests.size
@@ -121,6 +124,7 @@ pub unique type Host {
 pub fn Host.new() -> Host {
   claim every id: GuestId { not result.has_guest(id) }
   claim result.memory.merges + result.memory.merges_undone + result.memory.merges_dropped == 0
+  claim result.limit is none
   claim never panics
   claim terminates
 
@@ -129,6 +133,16 @@ pub fn Host.new() -> Host {
 
 // Sets the most pages of memory that the Host may hold, or removes the limit if it's none.
 pub fn Host.set_limit(edit self, limit: Limit?) fails Problem {
+  claim if limit is some(pages) and pages < (old @memory).held_pages() {
+    fails :out_of_memory and identical(self, old self)
+  } else {
+    succeeds and @limit == limit
+  }
+
+  claim identical(@memory, old @memory)
+  claim never panics
+  claim terminates
+
   if limit is some(pages) and @memory.resident_pages() > pages { fail :out_of_memory }
   @limit = limit
 }
@@ -140,7 +154,16 @@ pub fn Host.add_guest(
   sharing: Sharing,
   backing: Backing = :full,
 ) -> GuestId fails Problem {
-  claim fails == (old @memory.page_count + page_count > max_pages)
+  spec cost = if backing is :full { page_count } else { 0 }
+
+  claim if old @memory.page_count + page_count > max_pages {
+    fails :too_many_pages
+  } else if (old self).has_room_for(cost) {
+    succeeds and @has_grown_by(old self, cost)
+  } else {
+    fails :out_of_memory
+  }
+
   claim if fails { identical(self, old self) }
   claim if succeeds {
     not (old self).has_guest(result)
@@ -188,7 +211,17 @@ pub fn Host.remove_guest(edit self, id: GuestId) fails Problem {
 
 // Changes whether a guest's pages may be merged. Refusing separates all of them before it returns.
 pub fn Host.set_sharing(edit self, id: GuestId, sharing: Sharing) fails Problem {
-  claim succeeds == (old self).has_guest(id)
+  spec cost = (old @memory).cost_of_sharing(id.slot, sharing)
+
+  // The cost that it's refused for is the one that it really has.
+  claim if not (old self).has_guest(id) {
+    fails :no_such_guest
+  } else if (old self).has_room_for(cost) {
+    succeeds and @has_grown_by(old self, cost)
+  } else {
+    fails :out_of_memory
+  }
+
   claim if fails { identical(self, old self) }
   claim if succeeds { @allows_sharing(id) == (sharing is :allowed) }
   claim @keeps_bytes(old self, id) and @memory.keeps_writes_marked(old @memory, id.slot)
@@ -240,7 +273,17 @@ pub fn Host.read(self, id: GuestId, address: Int, edit out: [u8]) fails Problem 
 
 // Stores `bytes` in the guest's memory, starting at `address`. If it fails, nothing is written.
 pub fn Host.write(edit self, id: GuestId, address: Int, bytes: [u8]) fails Problem {
-  claim succeeds == (old self).has_range(id, address, bytes.size)
+  spec cost = (old self).cost_of_writing(id, address, bytes.size)
+
+  // The cost that it's refused for is the one that it really has.
+  claim if not (old self).has_range(id, address, bytes.size) {
+    fails :no_such_guest or fails :out_of_range
+  } else if (old self).has_room_for(cost) {
+    succeeds and @has_grown_by(old self, cost)
+  } else {
+    fails :out_of_memory
+  }
+
   claim if fails {
     identical(self, old self)
   } else {
@@ -273,6 +316,7 @@ pub fn Host.write(edit self, id: GuestId, address: Int, bytes: [u8]) fails Probl
   @check_room(() => @memory.pages_to_write(id.slot, first, end))
 
   var done = 0
+  spec var next = first
   while done < bytes.size {
     invariant 0 <= done <= bytes.size and @is_after_write(old self, id, address, bytes[..done])
     invariant if done == 0 {
@@ -283,9 +327,15 @@ pub fn Host.write(edit self, id: GuestId, address: Int, bytes: [u8]) fails Probl
           == old @memory.merges_undone + Int((old self).has_twin(id, address))
     }
 
+    invariant next == if done == bytes.size { end } else { (address + done) / page_size }
+    invariant @memory.has_separated(old @memory, id.slot, first, next)
+    invariant @has_grown_by(old self, (old @memory).cost_of_writing(id.slot, first, next))
+
     (number, offset, size) = first_piece(address + done, bytes.size - done)
     spec before = self
     @memory.write(id.slot, number, offset, bytes[done..done + size])
+    proof memory.one_more_is_separated(old @memory, before.memory, @memory, id.slot, first, number)
+    spec next += 1
     prove every at: Int {
       address + done <= at < address + done + size or @byte(id, at) == before.byte(id, at)
     }
@@ -454,6 +504,7 @@ pub fn Host.scan(edit self, budget: Budget = default_budget) -> Step {
 pub fn Host.stats(self) -> Stats {
   claim result.guest_pages == @memory.guests.sum(guest => guest.pages.size)
   claim result.resident_pages == memory.own_pages(@memory.guests) + @memory.copies.count
+  claim result.limit == @limit
   claim result.empty_pages == memory.empty_pages(@memory.guests)
   claim result.saved_pages() == result.merges - result.merges_undone - result.merges_dropped
   claim result.saved_pages() == @memory.saved_pages() and result.merges == @memory.merges
@@ -515,6 +566,20 @@ pub spec fn Host.size_of(self, id: GuestId) -> Int {
 
 pub spec fn Host.has_range(self, id: GuestId, address: Int, size: Int) -> Bool {
   @has_guest(id) and 0 <= address and address + size <= @size_of(id)
+}
+
+pub spec fn Host.has_room_for(self, pages: Int) -> Bool {
+  if @limit is some(limit) { @memory.held_pages() + pages <= limit } else { true }
+}
+
+pub spec fn Host.has_grown_by(self, before: Host, pages: Int) -> Bool {
+  @memory.held_pages() == before.memory.held_pages() + pages
+}
+
+// How many more pages are held after this write. That doesn't depend on the limit.
+pub spec fn Host.cost_of_writing(self, id: GuestId, address: Int, size: Int) -> Int {
+  if size == 0 { return 0 }
+  @memory.cost_of_writing(id.slot, address / page_size, (address + size - 1) / page_size + 1)
 }
 
 // The byte that a guest would read, or none if it has no such address.

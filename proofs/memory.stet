@@ -24,6 +24,7 @@ proof fn others_in_host(guests: [Guest], slot: Int, id: CopyId) {
 pub proof fn settled_twins_share(memory: Memory, slot: Int, number: Int, s: Int, n: Int) {
   require memory.has_page(slot, number), memory.has_page(s, n), not (s == slot and n == number)
   require memory.visits_left(slot, number) == 0, memory.visits_left(s, n) == 0
+  require not memory.is_empty(slot, number), not memory.is_empty(s, n)
   require memory.contents(slot, number) == memory.contents(s, n)
   claim memory.shares_copy(slot, number, s, n)
 
@@ -37,4 +38,29 @@ proof fn all_are_counted(guests: [Guest], counts: Copies) {
   claim every guest in guests {
     every held in guest.pages { held.is_counted_in(counts) }
   }
+}
+
+// Partway through a run of pages, the next one costs just what was counted for it at the start.
+pub proof fn one_more_is_separated(
+  start: Memory,
+  before: Memory,
+  after: Memory,
+  slot: Int,
+  first: Int,
+  number: Int,
+) {
+  require start.has_page(slot, number), 0 <= first <= number
+  require before.has_separated(start, slot, first, number)
+  require after.keeps_other_pages(before, slot, number), after.has_left_copy(before, slot, number)
+  claim after.has_separated(start, slot, first, number + 1)
+  claim start.merges_in(slot, first, number + 1)
+    == start.merges_in(slot, first, number) + Int(before.has_twin(slot, number))
+  claim start.cost_of_writing(slot, first, number + 1)
+    == start.cost_of_writing(slot, first, number)
+      + Int(before.has_twin(slot, number))
+      + Int(before.is_empty(slot, number))
+
+  longer = start.pages_in(slot, first, number + 1)
+  prove identical(longer[..longer.size - 1], start.pages_in(slot, first, number))
+  prove identical(before.guests[slot].pages[number], start.guests[slot].pages[number])
 }
