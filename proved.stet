@@ -1,7 +1,7 @@
 // Rules about several calls. Nothing has to run these functions, since they're proved for any Host.
 
 import ./counter
-import ./pagemerge { Budget, GuestId, Host }
+import ./pagemerge { Backing, Budget, GuestId, Host, Problem, Sharing }
 
 // Twins that have stopped changing are merged by the end of the pass under way and 18 more,
 // whatever the budget is and whatever the other pages hold.
@@ -39,4 +39,34 @@ pub fn saving_is_in_range(host: Host) -> Bool {
 
   stats = host.stats()
   0 <= stats.saved_bytes() <= stats.guest_pages * pagemerge.page_size
+}
+
+// The calls that can take more memory.
+pub type Call =
+  | add_guest(Size, Sharing, Backing)
+  | write(GuestId, Int, List<u8>)
+  | set_sharing(GuestId, Sharing)
+
+inline fn Call.make(self, edit host: Host) fails Problem {
+  match self {
+    :add_guest(page_count, sharing, backing) => _ = host.add_guest(page_count, sharing, backing)
+    :write(id, address, bytes) => host.write(id, address, bytes)
+    :set_sharing(id, sharing) => host.set_sharing(id, sharing)
+  }
+}
+
+// A call that succeeds stays within the limit. One that's out of memory wouldn't have fitted: with
+// the limit removed, it succeeds, and the Host then holds more than the limit allowed.
+pub fn limit_is_exact(edit host: Host, call: Call) -> Bool {
+  claim succeeds and result
+
+  limit = host.stats().limit else return true
+  call.make(edit host) catch problem {
+    if problem is not :out_of_memory { return true }
+    host.set_limit(none)
+    call.make(edit host)
+    return host.stats().resident_pages > limit
+  }
+
+  host.stats().resident_pages <= limit
 }

@@ -23,4 +23,8 @@ test "the rules apply to a real host" {
   var (host, guest) = restless_twins()
   expect quiet_twins_merge(edit host, default_budget, guest, 0, guest, page_size)
   expect saving_is_in_range(host)
+  host.set_limit(each(1, 2))
+  call: Call =
+    each(:add_guest(1, :allowed, :full), :write(guest, 0, [1]), :set_sharing(guest, :refused))
+  expect limit_is_exact(edit host, call)
 }
