@@ -32,22 +32,63 @@ fn main() {
 
 | Call | What it does |
 |-|-|
-| `add_guest(page_count, sharing)` | Adds a guest whose memory is zeros. `sharing` is `:allowed` or `:refused`. |
+| `add_guest(page_count, sharing, backing)` | Adds a guest whose memory is zeros. `sharing` is `:allowed` or `:refused`. `backing` is `:full`, the default, or `:empty`. |
 | `remove_guest(guest)` | Removes it and frees its memory. |
 | `set_sharing(guest, sharing)` | Changes its permission. Refusing separates its pages at once. |
 | `read(guest, address, edit out)`, `write(guest, address, bytes)` | Read and write any range of its bytes. |
+| `discard(guest, address, size)` | Empties the pages wholly inside a range of bytes, and returns the pages of memory that it freed. |
+| `set_limit(pages)` | Limits the pages that the Host really holds. `none` removes the limit, and a new Host has none. |
 | `memory_size(guest)`, `is_merged(guest, address)` | Give its size in bytes, and say whether a page is shared. |
 | `scan(budget)` | Takes one step, and returns the work done, the pages merged and whether a pass ended. |
-| `stats()` | Gives `saved_bytes()`, `saved_pages()`, `merges_undone` and other totals. |
+| `stats()` | Gives `saved_bytes()`, `saved_pages()`, `merges_undone`, `resident_pages` (those held), `empty_pages`, `limit` and other totals. |
 
-A call that fails changes nothing, and fails with `:no_such_guest`, `:out_of_range` or
-`:too_many_pages`.
+A call that fails changes nothing, and fails with `:no_such_guest`, `:out_of_range`,
+`:too_many_pages` or `:out_of_memory`.
 
 Use an id only with the Host that gave it out. Another Host may take it for one of its own guests.
 
 demo/ runs twenty guests beside a scanner: `stet build demo/main.stet -o tmp/demo && tmp/demo`.
 To run the scanner as a task of its own, share the Host through a port, as tests/background.tests
 does.
+
+## Running more guests than fit
+Set a limit, add guests empty, and have them discard what they no longer need. An empty page reads
+as zeros, and holds no memory until it's written. It's never merged, and doesn't count as saved.
+
+`add_guest`, `write`, refusing to share and `set_limit` fail with `:out_of_memory` just when the
+Host would hold more than its limit afterward. A page that a merge, a discard or a removal frees can
+be used at once.
+
+```stet
+import you/pagemerge { Host, page_size }
+
+fn main() {
+  var host = Host.new()
+  host.set_limit(2)
+  ann = host.add_guest(1000, :allowed, :empty)
+  bo = host.add_guest(1000, :allowed, :empty)
+  host.write(ann, 0, "a kernel")
+  host.write(ann, page_size, "a cache")
+
+  host.write(bo, 0, "another kernel") catch problem {
+    Console.print("{problem}")  // out of memory
+  }
+
+  freed = host.discard(ann, page_size, page_size)
+  Console.print("{freed} page freed")  // 1 page freed
+
+  host.write(bo, 0, "another kernel")
+  Console.print("{host.stats().resident_pages} pages held")  // 2 pages held
+}
+```
+
+The limit doesn't count bookkeeping, so leave room for it. **Each guest page takes 72 bytes,** empty
+or not: an empty guest of 4 GiB measured 73 MiB, or a 56th of its size. The allocator adds about 70
+bytes to each page that's held. Under a limit, a write or a refusal also briefly takes about 40
+bytes for each shared copy that it touches. Freed pages are used again, but scattered ones may not
+go back to the operating system. To measure these on Linux, run
+`stet build bench/limit.stet -o tmp/limit && tmp/limit 4096 1024`, which writes 1024 MiB of a guest
+of 4096.
 
 ## How it works
 A visit to a page that was written only takes its checksum. If that keeps changing, the page is
@@ -67,19 +108,26 @@ in each guest.
 
 ## What's proved
 - **Every call on a Host ends, and none panics,** unless a total passes 2^56 merges or guests added.
-  Running out of real memory isn't covered. A budget under 129 or a negative page count panics in
-  your code, before the call, so check a number from outside with `Budget.of` or `Size.of`.
-- **A guest reads exactly what it last wrote.** No scan, and nothing that another guest does,
-  changes that. So pages merge only if all of their bytes are equal, whatever their checksums are.
-- **A guest that refuses sharing holds all of its own bytes,** and no other page points at them.
+  The machine's running out of memory isn't covered. A budget under 129, or a negative page count
+  or limit, panics in your code, before the call, so check a number from outside with `Budget.of`,
+  `Size.of` or `Limit.of`.
+- **A Host never holds more pages than its limit, and never refuses a call that would fit.** If
+  adding, writing or refusing is out of memory, the same call with no limit succeeds, and the Host
+  then holds more than the limit allowed (proved.stet). Only `set_limit` changes the limit.
+- **A guest reads what it last wrote, or zeros where it never wrote or has since discarded the
+  page.** No scan, and nothing that another guest does, changes that. So pages merge only if all of
+  their bytes are equal, whatever their checksums are.
+- **An empty page stays empty until it's written,** and is never merged.
+- **A discard empties just the pages wholly inside its range,** and returns the fall in pages held.
+- **A guest that refuses sharing shares no page.** Each of its pages is empty or has its own bytes.
 - **A new or written page isn't merged by the step that next reaches it.** It stays marked until
   then.
 - **Twins that have stopped changing do get merged.** From any state, and with any budget, steps
-  merge two equal pages whose guests allow it, by the end of the pass under way and 18 more
-  (proved.stet). That's proved of steps with no other calls between them. It's proved separately
-  that no other call moves the scanner or costs a page another pass, unless it writes to that page,
-  removes its guest or withdraws that guest's permission, and that writes can't keep a pass from
-  ending. Adding a guest can make a pass longer.
+  merge two equal pages that aren't empty and whose guests allow it, by the end of the pass under
+  way and 18 more (proved.stet). That's proved of steps with no other calls between them. It's
+  proved separately that no other call moves the scanner or costs a page another pass, unless it
+  writes to or discards that page, removes its guest or withdraws that guest's permission, and that
+  writes and discards can't keep a pass from ending. Adding a guest can make a pass longer.
 - **A step keeps to its budget,** brings the end of its pass closer and doesn't allocate. The work
   that it reports is exactly 1 for each page that it looked at or guest's slot that it left, and 64
   for each checksum, search and comparison that it made. The rest, such as rebalancing the tree,
@@ -87,12 +135,14 @@ in each guest.
 - **The tree stays ordered and balanced,** and has at most 45 levels. So a search never misses a
   twin, and a step with a budget of 2945 or more, such as the default, always moves the scanner on.
 - **`is_merged` says yes just when another page points at the same copy.**
-- **The pages reported as saved are the guests' pages less the pages really held.** A step adds just
-  `Step.merged` to them and to `merges`. Each saved page that a write costs adds one to
-  `merges_undone`, and each that `remove_guest` or `set_sharing` costs adds one to `merges_dropped`.
-  Nothing else changes those three totals. `saved_bytes()` is 4096 for each saved page.
+- **The pages reported as saved are the guests' pages, less the empty ones, less those held.** A
+  step adds just `Step.merged` to them and to `merges`. Each saved page that a write costs adds one
+  to `merges_undone`, and each that `remove_guest`, `set_sharing` or `discard` costs adds one to
+  `merges_dropped`. Nothing else changes those three totals. `saved_bytes()` is 4096 for each saved
+  page.
 - **A call that fails changes nothing,** not even the buffer of a `read`. It fails only if its guest
-  isn't there, its range is outside that guest, or the Host would have too many pages.
+  isn't there, its range is outside that guest, or the Host would have too many pages or hold more
+  than its limit.
 - **A removed guest's id stays dead.** Every later call with it fails, and no new guest gets it.
 
 The claims are at the top of each function in pagemerge.stet, and the lemmas are in proofs/.
@@ -102,9 +152,13 @@ The claims are at the top of each function in pagemerge.stet, and the lemmas are
   way, unless it frees a copy.
 - That a page which is written once merges on its second visit, or on its third if the write came
   just after its first visit ever, and that pages which change in every pass are seldom read.
-- The counts `Step.pages` and `Step.changing`, which failure a call gives, and its message.
+- The counts `Step.pages` and `Step.changing`, whether a bad id or range gives `:no_such_guest` or
+  `:out_of_range`, and each failure's message.
 - That the scanner never reads a guest that refuses sharing.
+- That an empty guest of 4 GiB takes under a twentieth of that, and that the process uses freed
+  pages again.
 
-The tests compare a Host with plain memory, use pages whose checksums really collide, search the
-deepest trees that up to 232 such pages can make, and run guests and a scanner as separate tasks.
+The tests compare a Host with plain memory, repeat each call under the tightest limit that it should
+fit in, use pages whose checksums really collide, search the deepest trees that up to 232 such pages
+can make, and run guests and a scanner as separate tasks.
 The times above were measured by hand.
