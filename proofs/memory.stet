@@ -59,8 +59,4 @@ pub proof fn one_more_is_separated(
     == start.cost_of_writing(slot, first, number)
       + Int(before.has_twin(slot, number))
       + Int(before.is_empty(slot, number))
-
-  longer = start.pages_in(slot, first, number + 1)
-  prove identical(longer[..longer.size - 1], start.pages_in(slot, first, number))
-  prove identical(before.guests[slot].pages[number], start.guests[slot].pages[number])
 }
