@@ -1,15 +1,17 @@
 # Notes
 
 ## Open questions
-- **May the new failure break a `match`?** A caller that uses no limit should need no change, but
-  one that matches on every `Problem`, with no `else`, has to add an arm for `:out_of_memory`. We
-  accept that, since the only cure is a second version of each call that can give it.
-- **Should bookkeeping have a limit too?** It isn't counted, as the owner asked. But an empty page
-  needs some, so an empty guest of several TiB can still exhaust the machine under any limit.
+- **Should a clone that refuses sharing be merged with its source?** The ticket merges a clone's
+  pages at once, and makes no exception. But rule 3 outranks it, so such a clone gets memory of its
+  own for every page that isn't empty.
+- **Should a clone share a page whose twins have all gone?** That page isn't merged now, and the
+  scanner never found it without a twin, so by the ticket's letter it would be copied. We share it,
+  since it's as settled as a page that never had one. Otherwise a clone that outlived its source
+  would be costly to clone, however long the scanner ran.
 
 ## Rules that must always hold
-1. A guest reads what it last wrote, or zeros where it never wrote or has since discarded the page,
-   whatever is merged and whatever other guests write or discard.
+1. A guest reads what it last wrote, what it started with where it never wrote, or zeros where it
+   has since discarded the page, whatever is merged and whatever other guests write or discard.
 2. Two pages merge only if all of their bytes are equal. Equal checksums aren't enough.
 3. My pages are shared only while I allow it, and only with a guest that allows it too.
 4. A page that changed since its last visit isn't merged on this one.
@@ -22,6 +24,9 @@
 10. A removed guest's id never names a guest again.
 11. A host never holds more pages than its limit, and never refuses a call that would fit.
 12. Writes and discards can't keep a pass from ending, or put off another page's merge.
+13. A clone starts with exactly its source's bytes, and neither sees what the other later writes or
+    discards.
+14. Cloning changes nothing that another guest reads, and puts off no page's merge by a pass.
 
 ## Other rules
 - An id is only for the Host that gave it.
@@ -49,9 +54,18 @@
 - An empty guest of 4 GiB takes under a twentieth of that in real memory.
 - A discard empties the pages wholly inside its range, leaves the others exactly as they were, and
   returns the pages of memory that it really freed. A negative length is out of range.
-- The limit is zero or more pages really held, or none, as at first. Setting it, adding a guest,
-  writing and refusing sharing are out of memory just when the pages held afterward would exceed it.
-  Any other failure comes first, and no other call is ever out of memory.
+- A clone has its source's size and empty pages, and the permission that the caller gives it. From
+  then on it's a guest like any other, which can be cloned and outlives its source.
+- A page is settled once it's merged or the scanner has found it no twin, until it's written,
+  separated or discarded. A clone that allows sharing is merged at once with each settled page of
+  its source, which counts as one merge and one saved page. Its other pages that aren't empty are
+  new pages, with memory of their own.
+- Cloning a missing guest is "no such guest". Otherwise it fails as adding a guest does.
+- The limit is zero or more pages really held, or none, as at first. Setting it, adding or cloning a
+  guest, writing and refusing sharing are out of memory just when the pages held afterward would
+  exceed it. Any other failure comes first, and no other call is ever out of memory.
+- Bookkeeping has no limit, so an empty guest of several TiB can exhaust the machine under any.
+- A caller that matches on every `Problem`, with no `else`, has to add an arm for a new one.
 - If the machine runs out of memory before the limit is reached, that ends the program.
-- A Host can make 2^56 merges and add 2^56 guests in its life, and panics on the next. At one in
-  each microsecond, that takes over 2,000 years.
+- A Host can make 2^56 merges and add 2^56 guests in its life, and panics on the next. Cloning
+  merges fastest, and at one merge in every 10 ns, that takes over 20 years.
