@@ -1,5 +1,6 @@
 // Totals that only grow. They're the one thing here that could panic, once 2^56 merges were made or
-// guests were added. At one in each microsecond, that takes over 2,000 years.
+// guests were added. Cloning merges fastest, and at one merge in every 10 ns, that takes over 20
+// years.
 
 pub fn one_more(total: Size) -> Size {
   claim result == total + 1

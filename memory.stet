@@ -102,6 +102,26 @@ pub fn Memory.add_guest(
   slot
 }
 
+// Adds a guest with the same bytes as the one in `source`, and returns its slot.
+pub fn Memory.clone_guest(edit self, source: Size, serial: Size, sharing: Sharing) -> Size {
+  proved require source < @guests.size and @guests[source].serial is not none
+  proved require @page_count + @guests[source].pages.size <= u32.max_value()
+
+  page_count = @guests[source].pages.size
+  slot = @add_guest(serial, page_count, sharing, :empty)
+  for number in 0..page_count { @clone_page(source, slot, number) }
+  slot
+}
+
+fn Memory.clone_page(edit self, source: Size, slot: Size, number: Size) {
+  proved require @has_page(source, number) and @is_empty(slot, number)
+
+  cloned = @guests[source].pages[number].clone(edit @copies, @guests[slot].sharing is :allowed)
+  if cloned is not :empty { @empty_count -= 1 }
+  if cloned is :settled(_) { @merges = counter.one_more(@merges) }
+  @guests[slot].pages[number] = cloned
+}
+
 pub fn Memory.remove_guest(edit self, slot: Size) {
   proved require slot < @guests.size
   claim @guests.size == old @guests.size and @guests[slot].serial is none
@@ -314,6 +334,17 @@ pub fn Memory.pages_to_write(self, slot: Size, first: Size, end: Size) -> Int {
 
   pages = @guests[slot].pages[first..end]
   pages.count(held => held is :empty) + page.count_merges(pages, @copies)
+}
+
+// Returns how many more pages would be held after a guest was cloned.
+pub fn Memory.pages_to_clone(self, source: Size, sharing: Sharing) -> Int {
+  proved require source < @guests.size
+
+  pages = @guests[source].pages
+  match sharing {
+    :allowed => pages.count(held => held is :own(_))
+    :refused => pages.count(held => held is not :empty)
+  }
 }
 
 // Returns how many more pages would be held after a guest refused sharing.

@@ -70,6 +70,22 @@ pub fn Page.is_last_user(self, copies: Copies) -> Bool {
   self is :settled(_) and not @is_merged(copies)
 }
 
+// Returns a page with the same bytes. It joins this one's copy if there is one and `may_share`, and
+// otherwise it's empty or new.
+pub fn Page.clone(self, edit copies: Copies, may_share: Bool) -> Page {
+  proved require @is_counted_in(copies) and copies.total_users() < copies.room()
+
+  if self is :empty { return :empty }
+  if may_share and self is :settled(id) {
+    copies.join(id)
+    return :settled(id)
+  }
+
+  var bytes = Box.of([u8(0); page_size])
+  bytes.value.copy_from(@bytes(copies))
+  :own(OwnPage { bytes, history: History.new() })
+}
+
 // Gives the page bytes of its own, if it points at a copy.
 pub fn Page.separate(edit self, edit copies: Copies) {
   proved require @is_counted_in(copies)

@@ -197,6 +197,19 @@ pub fn Host.add_guest(
   GuestId { slot: @memory.add_guest(serial, page_count, sharing, backing), serial }
 }
 
+// Adds a guest with the same size, bytes and empty pages as `source`. If it allows sharing, it's
+// merged at once with each page that has settled: one that has been merged, or that the scanner has
+// found no twin for, and that wasn't written or separated since. The rest are copied.
+pub fn Host.clone_guest(edit self, source: GuestId, sharing: Sharing) -> GuestId fails Problem {
+  slot = @slot_of(source)
+  if @memory.guests[slot].pages.size > max_pages - @memory.page_count { fail :too_many_pages }
+  @check_room(() => @memory.pages_to_clone(slot, sharing))
+
+  serial = @next_serial
+  @next_serial = counter.one_more(serial)
+  GuestId { slot: @memory.clone_guest(slot, serial, sharing), serial }
+}
+
 // Removes a guest, and frees its memory.
 pub fn Host.remove_guest(edit self, id: GuestId) fails Problem {
   claim succeeds == (old self).has_guest(id) and not @has_guest(id)
