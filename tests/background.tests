@@ -8,6 +8,7 @@ type Machine { host: Host }
 shared port Memory = Machine {
   start,
   start_empty,
+  start_clone,
   store,
   try_fill,
   discard,
@@ -22,6 +23,10 @@ fn Machine.start(edit self) -> GuestId {
 
 fn Machine.start_empty(edit self) -> GuestId {
   @host.add_guest(3, :allowed, :empty) catch e { panic("{e}") }
+}
+
+fn Machine.start_clone(edit self, source: GuestId) -> GuestId {
+  @host.clone_guest(source, :allowed) catch e { panic("{e}") }
 }
 
 // Returns false if there isn't the memory to fill all of the guest's pages.
@@ -80,6 +85,40 @@ test "guests read their own bytes while a scanner runs beside them"
 
   // All twelve pages ended up the same.
   expect Memory.saved_pages() == 11
+}
+
+// Counts up in each page of a new clone, and now and then carries on in a clone of that. The guests
+// that it leaves behind must stay as they were.
+fn run_clones(image: GuestId, pace: Duration) {
+  var guest = Memory.start_clone(image), expected = [u8(7); 3]
+  var left_behind: List<(GuestId, [u8; 3])> = [(image, expected)]
+  for round in 0..12 {
+    expected[round % 3] += 1
+    Memory.store(guest, round % 3, expected[round % 3])
+    _ = tasks.sleep(pace)
+    if round % 4 == 3 {
+      left_behind.push((guest, expected))
+      guest = Memory.start_clone(guest)
+    }
+
+    for number in 0..3 {
+      expect Memory.load(guest, number) == expected[number]
+      for (other, bytes) in left_behind { expect Memory.load(other, number) == bytes[number] }
+    }
+  }
+}
+
+test "clones of one image read their own bytes while they write and a scanner runs"
+    with Memory = Machine { host: Host.new() } {
+  image = Memory.start()
+  for number in 0..3 { Memory.store(image, number, 7) }
+  _ = tasks.all(
+    () => run_scanner(),
+    () => tasks.map([3ms, 7ms, 11ms, 20ms], pace => run_clones(image, pace)),
+  )
+
+  // The 17 guests' pages ended up with the five values from 7 to 11.
+  expect Memory.saved_pages() == 17 * 3 - 5
 }
 
 // Waits for room, uses it for a while and gives it back. Returns how often it was refused.

@@ -1,5 +1,5 @@
 // A guest can choose pages whose checksums collide, since the checksum is no secret.
-import pagemerge { GuestId, Host, Step, min_budget, page_size }
+import pagemerge { GuestId, Host, Sharing, Step, min_budget, page_size }
 import xxh
 import ./helpers { add_guest, bytes_at, colliding_page, picture, run_passes }
 
@@ -133,6 +133,34 @@ test "a search goes down a level in each of the smallest steps, while guests com
   }
 
   expect host.scan(min_budget).merged == 1
+}
+
+test "cloning either twin's guest doesn't restart a paused search" {
+  var host = Host.new()
+  (late, guest) = add_deepest_twin(edit host, 5)
+  source = each(late, guest)
+  sharing: Sharing = each(:allowed, :refused)
+  for _ in 0..4 {
+    expect host.scan(min_budget) == Step { work: min_budget }
+    _ = host.clone_guest(source, sharing)
+  }
+
+  expect host.scan(min_budget).merged == 1 and host.is_merged(late, 0)
+}
+
+test "a clone that takes the slot of a paused search doesn't inherit it" {
+  var host = Host.new()
+  (late, guest) = add_deepest_twin(edit host, 5)
+  for _ in 0..4 { _ = host.scan(min_budget) }
+
+  // Its first page is the twin of the tree's root, which the search has long passed.
+  host.remove_guest(late)
+  cloned = host.clone_guest(guest, :refused)
+  host.set_sharing(cloned, :allowed)
+  run_passes(edit host, 1, min_budget)
+  expect host.stats().merges == 0
+  run_passes(edit host, 1, min_budget)
+  expect host.stats().merges == fewest_pages(5)
 }
 
 test "a paused search still finds its twin when any other copy leaves the tree" {

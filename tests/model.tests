@@ -29,6 +29,7 @@ type Action =
   | finish_pass
   | set_sharing(Who, Sharing)
   | restart(Who, Sharing, Backing)
+  | restart_as_clone(Who, Who, Sharing)
 
 // A page needs one visit to be seen unchanged and another to merge, and they're in different
 // passes.
@@ -43,6 +44,7 @@ type World {
   merges: Int = 0,
   undone: Int = 0,
   refusals: Int = 0,
+  merges_by_cloning: Int = 0,
 }
 
 fn World.start_guest(edit self, sharing: Sharing, backing: Backing) -> Plain {
@@ -58,6 +60,39 @@ fn World.start_guest(edit self, sharing: Sharing, backing: Backing) -> Plain {
     memory: List.filled(pages_each * page_size, u8(0)),
     ages: List.filled(pages_each, if backing is :full { Age.written } else { Age.empty }),
   }
+}
+
+// The model doesn't know when the scanner gets to a page, so it asks whether the clone's was
+// merged. `check` then rejects that for a page that's too young, or a guest that refuses sharing.
+fn World.start_clone(edit self, source: Plain, sharing: Sharing) -> Plain {
+  held_before = @host.stats().resident_pages
+  was_merged = List.filled_by(pages_each, number => @host.is_merged(source.id, number * page_size))
+  id = @host.clone_guest(source.id, sharing)
+  @repeat(host => {
+    added = host.clone_guest(source.id, sharing)
+    expect added == id
+  })
+
+  var ages = copy source.ages
+  for number, edit age in ages {
+    if @host.is_merged(id, number * page_size) {
+      expect @host.is_merged(source.id, number * page_size)
+      @merges += 1
+      @merges_by_cloning += 1
+    } else {
+      expect sharing is :refused or not was_merged[number]
+      if age is not :empty { age = :written }
+    }
+  }
+
+  expect @host.stats().resident_pages == held_before + ages.count(age => age is :written)
+  Plain { id, sharing, memory: source.memory, ages }
+}
+
+fn World.remove_guest(edit self, who: Who) {
+  id = @guests[who].id
+  @host.remove_guest(id)
+  @repeat(host => host.remove_guest(id))
 }
 
 fn World.new() -> World {
@@ -115,10 +150,14 @@ fn World.act(edit self, action: Action) {
       @guests[who].sharing = sharing
     }
     :restart(who, sharing, backing) => {
-      id = @guests[who].id
-      @host.remove_guest(id)
-      @repeat(host => host.remove_guest(id))
+      @remove_guest(who)
       @guests[who] = @start_guest(sharing, backing)
+    }
+    // A guest may be replaced by its own clone.
+    :restart_as_clone(who, source, sharing) => {
+      cloned = @start_clone(@guests[source], sharing)
+      @remove_guest(who)
+      @guests[who] = cloned
     }
   }
 
@@ -235,6 +274,12 @@ fn World.check_that_it_settles(edit self, budget: Int) {
   may_merge =
     @pages_where((guest, number) => guest.sharing is :allowed and guest.ages[number] is not :empty)
   expect @saved_pages() == duplicates(may_merge)
+
+  // Each of those pages has now been searched for, so a clone is merged with it.
+  for source in copy @guests {
+    cloned = @start_clone(source, :allowed)
+    expect source.sharing is :refused or not cloned.ages.has(:written)
+  }
 }
 
 test "a host agrees with plain memory" (actions: List<Action>, extra_budget: u8) {
@@ -253,7 +298,7 @@ test "a host agrees with plain memory over a long run" {
   for _ in 0..1500 {
     who = rng.below(guest_count)
     sharing: Sharing = if rng.chance(0.8) { :allowed } else { :refused }
-    world.act(match rng.below(40) {
+    world.act(match rng.below(42) {
       0 => :restart(who, sharing, if rng.chance(0.5) { :full } else { :empty })
       1..=2 => :set_sharing(who, sharing)
       3..=4 => :poke_across(who, rng.below(pages_each), rng.chance(0.5))
@@ -261,10 +306,11 @@ test "a host agrees with plain memory over a long run" {
       13..=15 => :finish_pass
       16..=17 => :discard(who, any_edge(edit rng), any_edge(edit rng))
       18 => :write_zeros(who, any_edge(edit rng), any_edge(edit rng))
+      19..=20 => :restart_as_clone(who, rng.below(guest_count), sharing)
       else => :scan(u8(rng.below(256)))
     })
   }
 
-  expect world.undone > 20 and world.refusals > 20
+  expect world.undone > 20 and world.refusals > 20 and world.merges_by_cloning > 20
   world.check_that_it_settles(each(min_budget, default_budget))
 }
