@@ -64,6 +64,18 @@ fn time_words(edit host: Host, guests: [GuestId], pages_each: Size, label: Str, 
   report(label, start, count)
 }
 
+// Replaces each guest with its clone. The time includes removing the source.
+fn time_clones(edit host: Host, edit guests: [GuestId], label: Str) {
+  start = Clock.monotonic()
+  for edit guest in guests {
+    cloned = host.clone_guest(guest, :allowed)
+    host.remove_guest(guest)
+    guest = cloned
+  }
+
+  report(label, start, host.stats().guest_pages)
+}
+
 fn main() -> u8 {
   [argument] = Env.args() else return usage()
   mebibytes = argument.to_int() else return usage()
@@ -89,6 +101,18 @@ fn main() -> u8 {
   report("page separated", start, total)
   check_pages(host, guests, pages_each)
   Console.print("{host.stats().merges_undone} merges undone, {host.stats().saved_pages()} left")
+
+  time_clones(edit host, edit guests, "written page cloned")
+  for _ in 0..2 {
+    while not host.scan().finished_pass {}
+  }
+
+  // There's no room for even one more page.
+  host.set_limit(host.stats().resident_pages)
+  merges = host.stats().merges
+  time_clones(edit host, edit guests, "settled page cloned")
+  check_pages(host, guests, pages_each)
+  Console.print("{host.stats().merges - merges} merges by cloning")
   0
 }
 
