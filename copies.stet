@@ -181,6 +181,7 @@ pub fn Copies.join(edit self, id: CopyId) {
   claim @checksum_of(id) == (old self).checksum_of(id)
   claim every other: CopyId { other == id or @is_as_in(old self, other) }
   claim @total_users() == (old self).total_users() + 1 and @room() == (old self).room()
+  claim @keeps_spots(old self)
   claim never panics
 
   @slots[id].users += 1

@@ -85,6 +85,8 @@ pub fn Memory.add_guest(
   claim result == old @guests.size or (old @guests)[result].serial is none
   claim @keeps_other_guests(old self, result)
   claim @held_pages() == (old self).held_pages() + if backing is :full { page_count } else { 0 }
+  claim every other, guest in old @guests { other == result or identical(@guests[other], guest) }
+  claim @saved_pages() == (old self).saved_pages()
   claim @has_counted(old self, merged: 0, undone: 0, dropped: 0)
   claim never panics
   claim terminates
@@ -106,16 +108,54 @@ pub fn Memory.add_guest(
 pub fn Memory.clone_guest(edit self, source: Size, serial: Size, sharing: Sharing) -> Size {
   proved require source < @guests.size and @guests[source].serial is not none
   proved require @page_count + @guests[source].pages.size <= u32.max_value()
+  spec size = (old @guests)[source].pages.size
+
+  claim result < @guests.size and @guests[result].serial == serial
+  claim result <= old @guests.size and @guests.size == max(old @guests.size, result + 1)
+  claim @guests[result].sharing == sharing and @guests[result].pages.size == size
+  claim every number in 0..size { @is_clone_of(old self, source, result, number) }
+  claim result == old @guests.size or (old @guests)[result].serial is none
+  claim @keeps_other_guests(old self, result)
+  claim @held_pages() == (old self).held_pages() + (old self).cost_of_cloning(source, sharing, size)
+  claim @has_merged(old self, (old self).merges_by_cloning(source, sharing, size))
+  claim every number in 0..size {
+    if is_joined((old @guests)[source].pages[number], sharing) {
+      @shares_copy(result, number, source, number)
+    }
+  }
+
+  claim never panics except [counter.is_full]
+  claim terminates
 
   page_count = @guests[source].pages.size
   slot = @add_guest(serial, page_count, sharing, :empty)
-  for number in 0..page_count { @clone_page(source, slot, number) }
+  spec added = self
+  for number in 0..page_count {
+    invariant @keeps_pages_outside(added, slot, 0, number)
+    invariant every done in 0..number { @is_clone_of(old self, source, slot, done) }
+    invariant @held_pages()
+      == (old self).held_pages() + (old self).cost_of_cloning(source, sharing, number)
+    invariant @has_merged(old self, (old self).merges_by_cloning(source, sharing, number))
+
+    @clone_page(source, slot, number)
+  }
+
   slot
 }
 
 fn Memory.clone_page(edit self, source: Size, slot: Size, number: Size) {
   proved require @has_page(source, number) and @is_empty(slot, number)
+  spec original = (old @guests)[source].pages[number]
+  spec sharing = (old @guests)[slot].sharing
 
+  claim @is_clone_of(old self, source, slot, number) and @keeps_other_pages(old self, slot, number)
+  claim @held_pages() == (old self).held_pages() + Int(is_copied(original, sharing))
+  claim @has_merged(old self, Int(is_joined(original, sharing)))
+  claim never panics except [counter.is_full]
+  claim terminates
+
+  prove @guests[slot].pages.count(held => held is :empty) > 0
+  prove @empty_count > 0
   cloned = @guests[source].pages[number].clone(edit @copies, @guests[slot].sharing is :allowed)
   if cloned is not :empty { @empty_count -= 1 }
   if cloned is :settled(_) { @merges = counter.one_more(@merges) }
@@ -339,6 +379,9 @@ pub fn Memory.pages_to_write(self, slot: Size, first: Size, end: Size) -> Int {
 // Returns how many more pages would be held after a guest was cloned.
 pub fn Memory.pages_to_clone(self, source: Size, sharing: Sharing) -> Int {
   proved require source < @guests.size
+  claim result == @cost_of_cloning(source, sharing, @guests[source].pages.size)
+  claim never panics
+  claim terminates
 
   pages = @guests[source].pages
   match sharing {
@@ -398,6 +441,36 @@ pub spec fn Memory.cost_of_writing(self, slot: Int, first: Int, end: Int) -> Int
 pub spec fn Memory.cost_of_sharing(self, slot: Int, sharing: Sharing) -> Int {
   if sharing is :allowed or not 0 <= slot < @guests.size { return 0 }
   @merges_in(slot, 0, @guests[slot].pages.size)
+}
+
+// Whether a clone with this permission is merged with its source's page.
+spec fn is_joined(original: Page, sharing: Sharing) -> Bool {
+  sharing is :allowed and original is :settled(_)
+}
+
+spec fn is_copied(original: Page, sharing: Sharing) -> Bool {
+  original is not :empty and not is_joined(original, sharing)
+}
+
+// How many more pages are held once a guest's pages up to `end` are cloned.
+pub spec fn Memory.cost_of_cloning(self, source: Int, sharing: Sharing, end: Int) -> Int {
+  @pages_in(source, 0, end).count(held => is_copied(held, sharing))
+}
+
+pub spec fn Memory.merges_by_cloning(self, source: Int, sharing: Sharing, end: Int) -> Int {
+  @pages_in(source, 0, end).count(held => is_joined(held, sharing))
+}
+
+// Whether a page has the bytes that its source's had, and is new, empty or merged as it should be.
+pub spec fn Memory.is_clone_of(self, before: Memory, source: Int, slot: Int, number: Int) -> Bool {
+  if not (@has_page(slot, number) and before.has_page(source, number)) { return false }
+  original = before.guests[source].pages[number]
+  @contents(slot, number) == before.contents(source, number)
+    and if is_copied(original, @guests[slot].sharing) {
+      @is_written(slot, number)
+    } else {
+      identical(@guests[slot].pages[number], original)
+    }
 }
 
 // Whether the copies have lost this page as a user, and no other.

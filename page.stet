@@ -74,6 +74,18 @@ pub fn Page.is_last_user(self, copies: Copies) -> Bool {
 // otherwise it's empty or new.
 pub fn Page.clone(self, edit copies: Copies, may_share: Bool) -> Page {
   proved require @is_counted_in(copies) and copies.total_users() < copies.room()
+  claim result.contents(copies) == @contents(old copies)
+  claim if self is :empty or (may_share and self is :settled(_)) {
+    identical(result, self)
+  } else {
+    result.is_written()
+  }
+
+  claim if has_true_checksums(old copies) { has_true_checksums(copies) }
+  claim others_are_untouched(:empty, old copies, result, copies)
+  claim copies.count == old copies.count and copies.keeps_spots(old copies)
+  claim never panics
+  claim terminates
 
   if self is :empty { return :empty }
   if may_share and self is :settled(id) {

@@ -201,13 +201,72 @@ pub fn Host.add_guest(
 // merged at once with each page that has settled: one that has been merged, or that the scanner has
 // found no twin for, and that wasn't written or separated since. The rest are copied.
 pub fn Host.clone_guest(edit self, source: GuestId, sharing: Sharing) -> GuestId fails Problem {
+  spec size = (old self).size_of(source)
+  spec page_count = size / page_size
+  spec cost = (old @memory).cost_of_cloning(source.slot, sharing, page_count)
+
+  // The cost that it's refused for is the one that it really has.
+  claim if not (old self).has_guest(source) {
+    fails :no_such_guest
+  } else if old @memory.page_count + page_count > max_pages {
+    fails :too_many_pages
+  } else if (old self).has_room_for(cost) {
+    succeeds and @has_grown_by(old self, cost)
+  } else {
+    fails :out_of_memory
+  }
+
+  claim if fails { identical(self, old self) }
+  claim if succeeds {
+    not (old self).has_guest(result)
+      and @has_guest(result)
+      and @size_of(result) == size
+      and @allows_sharing(result) == (sharing is :allowed)
+  }
+
+  claim if succeeds {
+    every address: Int {
+      @byte(result, address) == (old self).byte(source, address)
+        and @is_empty(result, address) == (old self).is_empty(source, address)
+    }
+  }
+
+  // A page that isn't merged at once is new, so it waits for the scanner to see it stay the same.
+  claim if succeeds {
+    every address in 0..size {
+      if sharing is :allowed and (old self).is_settled(source, address) {
+        @shares_copy(result, address, source, address)
+      } else {
+        @is_empty(result, address) or @is_written(result, address)
+      }
+    }
+  }
+
+  claim if succeeds {
+    @memory.has_merged(
+      old @memory,
+      (old @memory).merges_by_cloning(source.slot, sharing, page_count),
+    )
+  }
+
+  // This includes the source.
+  claim every other: GuestId { not (old self).has_guest(other) or @keeps(old self, other) }
+  claim never panics except [counter.is_full]
+  claim terminates
+
   slot = @slot_of(source)
   if @memory.guests[slot].pages.size > max_pages - @memory.page_count { fail :too_many_pages }
   @check_room(() => @memory.pages_to_clone(slot, sharing))
 
   serial = @next_serial
   @next_serial = counter.one_more(serial)
-  GuestId { slot: @memory.clone_guest(slot, serial, sharing), serial }
+  added = @memory.clone_guest(slot, serial, sharing)
+  prove every other, guest in @memory.guests {
+    other == added
+      or (other < old @memory.guests.size and guest.serial == (old @memory.guests)[other].serial)
+  }
+
+  GuestId { slot: added, serial }
 }
 
 // Removes a guest, and frees its memory.
@@ -608,6 +667,14 @@ pub spec fn Host.is_written(self, id: GuestId, address: Int) -> Bool {
 
 pub spec fn Host.is_empty(self, id: GuestId, address: Int) -> Bool {
   @has_range(id, address, 1) and @memory.is_empty(id.slot, address / page_size)
+}
+
+// Whether the page at this address is merged, or needs nothing more from the scanner to be joined.
+pub spec fn Host.is_settled(self, id: GuestId, address: Int) -> Bool {
+  @has_twin(id, address)
+    or (@has_range(id, address, 1)
+      and not @is_empty(id, address)
+      and @passes_left(id, address) == 0)
 }
 
 pub spec fn Host.has_twin(self, id: GuestId, address: Int) -> Bool {

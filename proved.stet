@@ -32,6 +32,45 @@ pub fn quiet_twins_merge(
   host.is_merged(id, address)
 }
 
+// After as much scanning as twins need, cloning a quiet guest takes no memory, under any limit.
+pub fn quiet_guest_clones_for_free(edit host: Host, budget: Budget, id: GuestId) -> Bool {
+  proved require host.allows_sharing(id)
+  claim succeeds and result
+
+  var passes_left = 19
+  while passes_left > 0 {
+    invariant host.allows_sharing(id)
+    invariant every address: Int { host.passes_left(id, address) <= passes_left }
+
+    if host.scan(budget).finished_pass { passes_left -= 1 }
+  }
+
+  proof pagemerge.settled_guest_costs_nothing(host, id)
+  held = host.stats().resident_pages
+  _ = host.clone_guest(id, :allowed) catch problem { return problem is :too_many_pages }
+  host.stats().resident_pages == held
+}
+
+// Whichever of a source and its clone writes and discards, the other still has the source's bytes.
+pub fn clones_are_apart(
+  edit host: Host,
+  source: GuestId,
+  sharing: Sharing,
+  is_source_changed: Bool,
+  address: Int,
+  bytes: [u8],
+) -> GuestId fails Problem {
+  claim if succeeds {
+    every at: Int { host.byte(result, at) == (old host).byte(source, at) }
+  }
+
+  cloned = host.clone_guest(source, sharing)
+  (changed, other) = if is_source_changed { (source, cloned) } else { (cloned, source) }
+  host.write(changed, address, bytes)
+  _ = host.discard(changed, address, bytes.size)
+  other
+}
+
 // The saving is never negative or more than the guests have, and working it out can't overflow.
 pub fn saving_is_in_range(host: Host) -> Bool {
   claim result
@@ -44,12 +83,14 @@ pub fn saving_is_in_range(host: Host) -> Bool {
 // The calls that can take more memory.
 pub type Call =
   | add_guest(Size, Sharing, Backing)
+  | clone_guest(GuestId, Sharing)
   | write(GuestId, Int, List<u8>)
   | set_sharing(GuestId, Sharing)
 
 inline fn Call.make(self, edit host: Host) fails Problem {
   match self {
     :add_guest(page_count, sharing, backing) => _ = host.add_guest(page_count, sharing, backing)
+    :clone_guest(source, sharing) => _ = host.clone_guest(source, sharing)
     :write(id, address, bytes) => host.write(id, address, bytes)
     :set_sharing(id, sharing) => host.set_sharing(id, sharing)
   }

@@ -24,7 +24,21 @@ test "the rules apply to a real host" {
   expect quiet_twins_merge(edit host, default_budget, guest, 0, guest, page_size)
   expect saving_is_in_range(host)
   host.set_limit(each(1, 2))
-  call: Call =
-    each(:add_guest(1, :allowed, :full), :write(guest, 0, [1]), :set_sharing(guest, :refused))
+  call: Call = each(
+    :add_guest(1, :allowed, :full),
+    :clone_guest(guest, :refused),
+    :write(guest, 0, [1]),
+    :set_sharing(guest, :refused),
+  )
   expect limit_is_exact(edit host, call)
+}
+
+test "the rules about clones apply to a real host" {
+  var (host, guest) = restless_twins()
+  expect quiet_guest_clones_for_free(edit host, default_budget, guest)
+  ones = [u8(1); page_size]
+  other = clones_are_apart(edit host, guest, each(:allowed, :refused), each(true, false), 0, ones)
+  var first = [u8(0)]
+  host.read(other, 0, edit first)
+  expect first == [12]
 }

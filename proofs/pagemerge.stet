@@ -37,3 +37,12 @@ pub proof fn settled_twins_are_merged(
 
   memory.settled_twins_share(host.memory, id.slot, address / page_size, other.slot, at / page_size)
 }
+
+pub proof fn settled_guest_costs_nothing(host: Host, id: GuestId) {
+  require host.has_guest(id), every address: Int { host.passes_left(id, address) <= 0 }
+  claim host.memory.cost_of_cloning(id.slot, :allowed, host.size_of(id) / page_size) == 0
+
+  prove every number, held in host.memory.guests[id.slot].pages {
+    host.passes_left(id, number * page_size) <= 0 and held is not :own(_)
+  }
+}
