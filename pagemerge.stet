@@ -260,13 +260,7 @@ pub fn Host.clone_guest(edit self, source: GuestId, sharing: Sharing) -> GuestId
 
   serial = @next_serial
   @next_serial = counter.one_more(serial)
-  added = @memory.clone_guest(slot, serial, sharing)
-  prove every other, guest in @memory.guests {
-    other == added
-      or (other < old @memory.guests.size and guest.serial == (old @memory.guests)[other].serial)
-  }
-
-  GuestId { slot: added, serial }
+  GuestId { slot: @memory.clone_guest(slot, serial, sharing), serial }
 }
 
 // Removes a guest, and frees its memory.

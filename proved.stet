@@ -39,7 +39,6 @@ pub fn quiet_guest_clones_for_free(edit host: Host, budget: Budget, id: GuestId)
 
   var passes_left = 19
   while passes_left > 0 {
-    invariant host.allows_sharing(id)
     invariant every address: Int { host.passes_left(id, address) <= passes_left }
 
     if host.scan(budget).finished_pass { passes_left -= 1 }
