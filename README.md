@@ -33,6 +33,7 @@ fn main() {
 | Call | What it does |
 |-|-|
 | `add_guest(page_count, sharing, backing)` | Adds a guest whose memory is zeros. `sharing` is `:allowed` or `:refused`. `backing` is `:full`, the default, or `:empty`. |
+| `clone_guest(source, sharing)` | Adds a guest with the size and bytes of `source`, and with its own permission. |
 | `remove_guest(guest)` | Removes it and frees its memory. |
 | `set_sharing(guest, sharing)` | Changes its permission. Refusing separates its pages at once. |
 | `read(guest, address, edit out)`, `write(guest, address, bytes)` | Read and write any range of its bytes. |
@@ -51,13 +52,56 @@ demo/ runs twenty guests beside a scanner: `stet build demo/main.stet -o tmp/dem
 To run the scanner as a task of its own, share the Host through a port, as tests/background.tests
 does.
 
+## Starting guests from one image
+Write the image into one guest, let it settle, and clone it. A clone starts with its source's bytes,
+and from then on it's a guest like any other. It can be cloned, and it outlives its source.
+
+```stet
+import you/pagemerge { Host, page_size }
+
+fn main() {
+  var host = Host.new()
+  image = host.add_guest(1000, :allowed, :empty)
+  host.write(image, 0, "a kernel")
+  host.write(image, page_size, "a shell")
+
+  // Two whole passes settle a new page. One that kept changing can take up to 19.
+  for _ in 0..2 {
+    while not host.scan().finished_pass {}
+  }
+
+  ann = host.clone_guest(image, :allowed)
+  Console.print("{host.stats().resident_pages} pages held")  // 2 pages held
+
+  host.write(ann, page_size, "an editor")
+  var seen = [u8(0); 7]
+  host.read(image, page_size, edit seen)
+  Console.print(seen.utf8_lossy())  // a shell
+  Console.print("{host.stats().resident_pages} pages held")  // 3 pages held
+}
+```
+
+**Cloning is cheap when both guests allow sharing, and the source has settled.** A page has settled
+once it's been merged or the scanner has found it no twin, until it's written, separated or
+discarded.
+
+| The source's page | The clone's page | Memory that it takes |
+|-|-|-|
+| Empty | Empty | None |
+| Settled, if the clone allows sharing | Merged with it at once, which counts as a merge | None, until either is written |
+| Any other | A new page, which the scanner can merge later if it may be shared | One page |
+
+So an image that was only just written is copied whole, and so is any if either guest refuses
+sharing. Every clone also needs its own bookkeeping, described below. Cloning a guest and removing
+its source took about 20 ns for each settled page, and 1.2 µs for each that was copied.
+
 ## Running more guests than fit
 Set a limit, add guests empty, and have them discard what they no longer need. An empty page reads
 as zeros, and holds no memory until it's written. It's never merged, and doesn't count as saved.
 
-`add_guest`, `write`, refusing to share and `set_limit` fail with `:out_of_memory` just when the
-Host would hold more than its limit afterward. A page that a merge, a discard or a removal frees can
-be used at once.
+`add_guest`, `clone_guest`, `write`, refusing to share and `set_limit` fail with `:out_of_memory`
+just when the Host would hold more than its limit afterward. A page that a merge, a discard or a
+removal frees can be used at once.
 
 ```stet
 import you/pagemerge { Host, page_size }
@@ -112,11 +156,17 @@ in each guest.
   or limit, panics in your code, before the call, so check a number from outside with `Budget.of`,
   `Size.of` or `Limit.of`.
 - **A Host never holds more pages than its limit, and never refuses a call that would fit.** If
-  adding, writing or refusing is out of memory, the same call with no limit succeeds, and the Host
-  then holds more than the limit allowed (proved.stet). Only `set_limit` changes the limit.
-- **A guest reads what it last wrote, or zeros where it never wrote or has since discarded the
-  page.** No scan, and nothing that another guest does, changes that. So pages merge only if all of
-  their bytes are equal, whatever their checksums are.
+  adding, cloning, writing or refusing is out of memory, the same call with no limit succeeds, and
+  the Host then holds more than the limit allowed (proved.stet). Only `set_limit` changes the limit.
+- **A guest reads what it last wrote, what it started with where it never wrote, or zeros where it
+  has since discarded the page.** No scan, and nothing that another guest does, changes that. So
+  pages merge only if all of their bytes are equal, whatever their checksums are.
+- **A clone starts with exactly its source's size, bytes and empty pages,** and neither sees what
+  the other later writes or discards. Cloning changes nothing that another guest reads, and puts off
+  no page's merge by a pass.
+- **A clone that allows sharing is merged at once with each page that has settled,** and takes one
+  page of memory for each other that isn't empty. If the source allows sharing too, then after 19
+  passes with no other calls, cloning it takes no pages at all (proved.stet).
 - **An empty page stays empty until it's written,** and is never merged.
 - **A discard empties just the pages wholly inside its range,** and returns the fall in pages held.
 - **A guest that refuses sharing shares no page.** Each of its pages is empty or has its own bytes.
@@ -127,7 +177,8 @@ in each guest.
   way and 18 more (proved.stet). That's proved of steps with no other calls between them. It's
   proved separately that no other call moves the scanner or costs a page another pass, unless it
   writes to or discards that page, removes its guest or withdraws that guest's permission, and that
-  writes and discards can't keep a pass from ending. Adding a guest can make a pass longer.
+  writes and discards can't keep a pass from ending. Adding or cloning a guest can make a pass
+  longer.
 - **A step keeps to its budget,** brings the end of its pass closer and doesn't allocate. The work
   that it reports is exactly 1 for each page that it looked at or guest's slot that it left, and 64
   for each checksum, search and comparison that it made. The rest, such as rebalancing the tree,
@@ -136,10 +187,10 @@ in each guest.
   twin, and a step with a budget of 2945 or more, such as the default, always moves the scanner on.
 - **`is_merged` says yes just when another page points at the same copy.**
 - **The pages reported as saved are the guests' pages, less the empty ones, less those held.** A
-  step adds just `Step.merged` to them and to `merges`. Each saved page that a write costs adds one
-  to `merges_undone`, and each that `remove_guest`, `set_sharing` or `discard` costs adds one to
-  `merges_dropped`. Nothing else changes those three totals. `saved_bytes()` is 4096 for each saved
-  page.
+  step adds just `Step.merged` to them and to `merges`, and a clone adds one to both for each page
+  that it's merged with. Each saved page that a write costs adds one to `merges_undone`, and each
+  that `remove_guest`, `set_sharing` or `discard` costs adds one to `merges_dropped`. Nothing else
+  changes those three totals. `saved_bytes()` is 4096 for each saved page.
 - **A call that fails changes nothing,** not even the buffer of a `read`. It fails only if its guest
   isn't there, its range is outside that guest, or the Host would have too many pages or hold more
   than its limit.
@@ -148,8 +199,8 @@ in each guest.
 The claims are at the top of each function in pagemerge.stet, and the lemmas are in proofs/.
 
 ## What's only tested
-- That adding or removing a guest, or changing its permission, doesn't restart a search that's under
-  way, unless it frees a copy.
+- That adding, cloning or removing a guest, or changing its permission, doesn't restart a search
+  that's under way, unless it frees a copy.
 - That a page which is written once merges on its second visit, or on its third if the write came
   just after its first visit ever, and that pages which change in every pass are seldom read.
 - The counts `Step.pages` and `Step.changing`, whether a bad id or range gives `:no_such_guest` or
