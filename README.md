@@ -151,10 +151,14 @@ your own machine, run `stet build bench/main.stet -o tmp/bench && tmp/bench 64`,
 in each guest.
 
 ## What's proved
+Memory here means the pages that a Host holds for its guests. Nothing is proved about the size of
+its bookkeeping, or about when a freed page goes back to the operating system.
+
 - **Every call on a Host ends, and none panics,** unless a total passes 2^56 merges or guests added.
   The machine's running out of memory isn't covered. A budget under 129, or a negative page count
   or limit, panics in your code, before the call, so check a number from outside with `Budget.of`,
-  `Size.of` or `Limit.of`.
+  `Size.of` or `Limit.of`. Each gives `none` for a bad number. Don't pass that on to `set_limit`,
+  where `none` removes the limit.
 - **A Host never holds more pages than its limit, and never refuses a call that would fit.** If
   adding, cloning, writing or refusing is out of memory, the same call with no limit succeeds, and
   the Host then holds more than the limit allowed (proved.stet). Only `set_limit` changes the limit.
@@ -170,15 +174,15 @@ in each guest.
 - **An empty page stays empty until it's written,** and is never merged.
 - **A discard empties just the pages wholly inside its range,** and returns the fall in pages held.
 - **A guest that refuses sharing shares no page.** Each of its pages is empty or has its own bytes.
-- **A new or written page isn't merged by the step that next reaches it.** It stays marked until
-  then.
-- **Twins that have stopped changing do get merged.** From any state, and with any budget, steps
-  merge two equal pages that aren't empty and whose guests allow it, by the end of the pass under
-  way and 18 more (proved.stet). That's proved of steps with no other calls between them. It's
-  proved separately that no other call moves the scanner or costs a page another pass, unless it
-  writes to or discards that page, removes its guest or withdraws that guest's permission, and that
-  writes and discards can't keep a pass from ending. Adding or cloning a guest can make a pass
-  longer.
+  But if the call to refuse is out of memory, the guest still allows sharing.
+- **A new or written page isn't merged until after the step that next reaches it.**
+- **Twins that have stopped changing do get merged.** Twins are equal pages that aren't empty, and
+  whose guests allow sharing. If you only scan, with any budget, they merge by the end of the pass
+  under way and 18 more (proved.stet).
+- **Other calls don't cost a page another pass,** unless they write to it, discard it, remove its
+  guest or withdraw that guest's permission. Only `scan` moves the scanner, and writes and discards
+  can't keep a pass from ending. Adding or cloning guests can, for as long as their pages pile up
+  faster than you scan them. Meanwhile, the scanner doesn't get back to the pages behind it.
 - **A step keeps to its budget,** brings the end of its pass closer and doesn't allocate. The work
   that it reports is exactly 1 for each page that it looked at or guest's slot that it left, and 64
   for each checksum, search and comparison that it made. The rest, such as rebalancing the tree,
@@ -186,11 +190,12 @@ in each guest.
 - **The tree stays ordered and balanced,** and has at most 45 levels. So a search never misses a
   twin, and a step with a budget of 2945 or more, such as the default, always moves the scanner on.
 - **`is_merged` says yes just when another page points at the same copy.**
-- **The pages reported as saved are the guests' pages, less the empty ones, less those held.** A
-  step adds just `Step.merged` to them and to `merges`, and a clone adds one to both for each page
-  that it's merged with. Each saved page that a write costs adds one to `merges_undone`, and each
-  that `remove_guest`, `set_sharing` or `discard` costs adds one to `merges_dropped`. Nothing else
-  changes those three totals. `saved_bytes()` is 4096 for each saved page.
+- **The pages reported as saved are the guests' pages, less the empty ones, less those held.**
+  `saved_bytes()` is 4096 for each.
+- **Every merge is counted, and so is its end.** Each merge, by a step or a clone, saves one page
+  and adds one to `merges`. A step reports its own in `Step.merged`. Each saved page that's lost
+  adds one to `merges_undone` if it was by a write, or to `merges_dropped` if it was by
+  `remove_guest`, `set_sharing` or `discard`. Nothing else changes those three totals.
 - **A call that fails changes nothing,** not even the buffer of a `read`. It fails only if its guest
   isn't there, its range is outside that guest, or the Host would have too many pages or hold more
   than its limit.
