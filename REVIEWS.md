@@ -43,3 +43,41 @@ None of these breaks a written rule, but each was seen, and could hurt a user. T
 You've already accepted two more, which are as described. Under a limit of 0, adding an empty guest
 of 16 TiB ended a program that had 4 GB to use. And an id from one Host cloned and read a guest of
 another, though that guest refused sharing.
+
+## 2027-01-07, a second review, at f2a9947
+**No bug was found.** This one looked where the first didn't.
+
+### What was tried
+- The same 1.2 million random calls on today's code, on the code before clones (6b0a599) and on the
+  code before the limit (1a939f3). Every answer agreed, as it did in an importer's development build
+  and in its release.
+- Those three versions' speed. Clones added no instructions to a loop of reads, writes and scans.
+  The limit's ticket added a quarter, even with no limit set. Times were too noisy to say more.
+- Four threads that called one Host at once, through a `locked port` and under a tight limit. In 16
+  million random turns of cloning, writing, discarding, refusing and scanning, none read a wrong
+  byte, and the totals added up.
+- The slowest step, and not just the average. With twenty guests of 512 MiB, it took 170 µs.
+- 3,000 guests of mixed sizes that came and went under a limit of 1 GiB, with 90 million writes. The
+  process leveled off at 1,280 MiB. Adding to a Host of 64 GiB caused no spike in real memory.
+- The gap that NOTES.md names, where a search starts again. That's point 1 below.
+
+### For the owner to decide
+Each was seen. The worst is first.
+
+1. **With a small budget, one guest can hold up the scanner for all the others.** Add A empty with
+   100,003 pages, and then B empty with 2. In A, write `colliding_page(1)` and `colliding_page(2)`
+   (tests/helpers.tests) to the first two pages, skip one, and number the rest. Scan two passes.
+   Write `colliding_page(3)` to the skipped page and "twin" to both of B's, and scan one more pass.
+   With a budget of 129, B's twins then merge in 781 steps. If A discards one numbered page after
+   each step, they take 100,775, and if it writes to one, 199,999. With more colliding pages, budgets
+   of 512 and 1024 were held up as long, and the default wasn't. No pass is lost, so rule 12 holds if
+   it counts passes, but it doesn't say that it does. Should it, and should README.md advise a budget
+   of 2945 or more where guests aren't trusted?
+2. **A clone can give away what its source refused to share.** A refuses sharing and holds
+   "pin 1234". B allows it, and writes "pin 1233" and "pin 1234" to two pages. Clone A with
+   `:allowed`, and settle. B's discard of the wrong guess returns 1, and of the right one 0, though
+   A's own page was never merged. So the first review's point 2 needs no limit and no full Host, if
+   a guest is told what its discard freed. Should README.md warn of both?
+3. **A page count over 2^56 panics in the caller,** where 2^56 itself gives `:too_many_pages`.
+   README.md names only a negative count, so a caller that just tests for that can still be ended by
+   a number from outside. `Size.of`, which it advises, covers both. Should it name this one too?
