@@ -110,6 +110,10 @@ pub unique type Host {
   claim every pub method except [set_limit] { @limit == old @limit }
   // Nothing that a guest does can send the scanner back, and so keep it from the pages ahead.
   claim every pub method except [scan] { @cursor == old @cursor }
+  // Each step brings the end of its pass closer, and no call puts it off, so every pass ends.
+  claim every pub method except [scan] {
+    if (old self).is_in_pass() { @left_in_pass() <= (old self).left_in_pass() }
+  }
   claim @cursor.slot <= @memory.guests.size
   // No serial is given out twice, so a removed guest's id stays dead.
   claim every guest in @memory.guests {
@@ -688,6 +692,8 @@ pub spec fn Host.passes_left(self, id: GuestId, address: Int) -> Int {
 
   if @has_range(id, address, 1) { @page_passes_left(id.slot, address / page_size) } else { 0 }
 }
+
+pub spec fn Host.is_in_pass(self) -> Bool { @cursor != Cursor {} }
 
 // A limit on the steps that can go by before the one that ends this pass. Each page or guest that's
 // ahead may need a search of every level, and may add a copy that later restarts another search.

@@ -1,6 +1,6 @@
 // A pass covers the guests that are there at its first step, and no others.
-import pagemerge { Host, Step, min_budget, page_size }
-import ./helpers { run_passes }
+import pagemerge { Backing, GuestId, Host, Sharing, Step, min_budget, page_size }
+import ./helpers { colliding_page, run_passes }
 
 test "a pass ends, and twins merge, though a large guest is cloned before every step" {
   var host = Host.new()
@@ -40,4 +40,70 @@ test "guests with no pages add no work to the pass that they're added in" {
   }
 
   expect host.scan(min_budget) == Step { work: 98, pages: 97, finished_pass: true }
+}
+
+const guest_count = 6
+
+type Who = Int where 0 <= it < guest_count
+type FewPages = Int where 0 <= it <= 3
+
+type Event =
+  | add(FewPages, Sharing, Backing)
+  | clone(Who, Sharing)
+  | remove(Who)
+  | write_to_newcomer(u8)
+  | remove_newcomer
+  | scan
+
+// Each page has one twin, and all have one checksum, so that searches pause.
+fn add_first_guests(edit host: Host) -> List<GuestId> {
+  var guests = List<GuestId>()
+  for who in 0..guest_count {
+    guest = host.add_guest(2, :allowed)
+    for number in 0..2 {
+      host.write(guest, number * page_size, colliding_page(u64((2 * who + number) % guest_count)))
+    }
+
+    guests.push(guest)
+  }
+
+  guests
+}
+
+test "a pass takes the same steps, whatever guests start during it" (events: List<Event>) {
+  var quiet = Host.new(), busy = Host.new(), newcomers = List<GuestId>()
+  guests = add_first_guests(edit quiet)
+  expect add_first_guests(edit busy) == guests
+  earlier_passes = each(0, 1)
+  run_passes(edit quiet, earlier_passes)
+  run_passes(edit busy, earlier_passes)
+  expect not take_same_step(edit quiet, edit busy)
+
+  // Even guests are cloned and odd ones removed. A clone that outlived its source would keep a copy
+  // in the tree, and so change what a search finds.
+  for event in events {
+    match event {
+      :add(size, sharing, backing) => newcomers.push(busy.add_guest(size, sharing, backing))
+      :clone(who, sharing) => newcomers.push(busy.clone_guest(guests[who / 2 * 2], sharing))
+      :remove(who) => {
+        quiet.remove_guest(guests[who | 1]) catch :no_such_guest { continue }
+        busy.remove_guest(guests[who | 1])
+      }
+      :write_to_newcomer(byte) => {
+        guest = newcomers.last() else continue
+        busy.write(guest, 0, List.filled(busy.memory_size(guest), byte))
+      }
+      :remove_newcomer => busy.remove_guest(newcomers.pop() else continue)
+      :scan => if take_same_step(edit quiet, edit busy) { return }
+    }
+  }
+
+  while not take_same_step(edit quiet, edit busy) {}
+}
+
+// Returns whether the step finished a pass.
+fn take_same_step(edit quiet: Host, edit busy: Host) -> Bool {
+  step = quiet.scan(min_budget)
+  expect busy.scan(min_budget) == step
+  step.finished_pass
 }
