@@ -23,10 +23,12 @@
 9. A call that fails changes nothing, even a write whose first pages would fit.
 10. A removed guest's id never names a guest again.
 11. A host never holds more pages than its limit, and never refuses a call that would fit.
-12. Writes and discards can't keep a pass from ending, or put off another page's merge.
+12. Writes and discards put off no other page's merge.
 13. A clone starts with exactly its source's bytes, and neither sees what the other later writes or
     discards.
 14. Cloning changes nothing that another guest reads, and puts off no page's merge by a pass.
+15. No call can keep a pass from ending, and guests that are added or cloned during a pass add no
+    work to it.
 
 ## Other rules
 - An id is only for the Host that gave it.
@@ -36,6 +38,9 @@
 - Permission is given for a whole guest, and refusing separates all of its pages at once.
 - Tens of thousands of guests aren't expected, so `add_guest` looks through them all for a slot.
 - A step also ends when its pass does, so guests can run between any two visits to a page.
+- Leaving a slot costs the scanner 1, whether it's vacant or holds a guest that came during the pass.
+- A clone that's made during a pass keeps its source's copies in the tree, even if the source then
+  leaves them. A page that the pass visits can still merge with one, at the usual cost.
 - A new page counts as changed on its first visit, and so does one that was just separated.
 - A guest's pages can merge with each other, if it allows sharing.
 - Once a page stops changing, it's ready to merge within 18 whole passes. It takes 2 unless it was

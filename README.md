@@ -135,6 +135,10 @@ go back to the operating system. To measure these on Linux, run
 of 4096.
 
 ## How it works
+A pass begins with its first step, and covers just the guests that are there then. One that's added
+or cloned later waits for the next pass, even if it replaces a removed guest. A clone is still
+merged at once with its source's settled pages.
+
 A visit to a page that was written only takes its checksum. If that keeps changing, the page is
 passed over unread for up to 8 passes. A page that wasn't written since its last visit is looked up
 in a balanced tree of read-only copies, ordered by checksum and then by bytes. It joins its twin and
@@ -180,9 +184,10 @@ its bookkeeping, or about when a freed page goes back to the operating system.
   whose guests allow sharing. If you only scan, with any budget, they merge by the end of the pass
   under way and 18 more (proved.stet).
 - **Other calls don't cost a page another pass,** unless they write to it, discard it, remove its
-  guest or withdraw that guest's permission. Only `scan` moves the scanner, and writes and discards
-  can't keep a pass from ending. Adding or cloning guests can, for as long as their pages pile up
-  faster than you scan them. Meanwhile, the scanner doesn't get back to the pages behind it.
+  guest or withdraw that guest's permission. Only `scan` moves the scanner.
+- **No call can keep a pass from ending.** Each step lowers a bound on the steps that are left in
+  it, and no other call raises that bound. The pass visits no page of a guest that was added or
+  cloned after its first step.
 - **A step keeps to its budget,** brings the end of its pass closer and doesn't allocate. The work
   that it reports is exactly 1 for each page that it looked at or guest's slot that it left, and 64
   for each checksum, search and comparison that it made. The rest, such as rebalancing the tree,
@@ -204,6 +209,7 @@ its bookkeeping, or about when a freed page goes back to the operating system.
 The claims are at the top of each function in pagemerge.stet, and the lemmas are in proofs/.
 
 ## What's only tested
+- That a pass takes exactly the same steps, whether or not guests are started during it.
 - That adding, cloning or removing a guest, or changing its permission, doesn't restart a search
   that's under way, unless it frees a copy.
 - That a page which is written once merges on its second visit, or on its third if the write came

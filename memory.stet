@@ -88,6 +88,7 @@ pub fn Memory.add_guest(
   claim every other, guest in old @guests { other == result or identical(@guests[other], guest) }
   claim @saved_pages() == (old self).saved_pages()
   claim @has_counted(old self, merged: 0, undone: 0, dropped: 0)
+  claim @prolongs_no_search(old self)
   claim never panics
   claim terminates
 
@@ -124,6 +125,7 @@ pub fn Memory.clone_guest(edit self, source: Size, serial: Size, sharing: Sharin
     }
   }
 
+  claim @prolongs_no_search(old self)
   claim never panics except [counter.is_full]
   claim terminates
 
@@ -151,6 +153,7 @@ fn Memory.clone_page(edit self, source: Size, slot: Size, number: Size) {
   claim @is_clone_of(old self, source, slot, number) and @keeps_other_pages(old self, slot, number)
   claim @held_pages() == (old self).held_pages() + Int(is_copied(original, sharing))
   claim @has_merged(old self, Int(is_joined(original, sharing)))
+  claim @prolongs_no_search(old self)
   claim never panics except [counter.is_full]
   claim terminates
 
@@ -167,6 +170,7 @@ pub fn Memory.remove_guest(edit self, slot: Size) {
   claim @guests.size == old @guests.size and @guests[slot].serial is none
   claim @keeps_other_guests(old self, slot)
   claim @counts_losses_as_dropped(old self) and @held_pages() <= (old self).held_pages()
+  claim @prolongs_no_search(old self)
   claim never panics
   claim terminates
 
@@ -184,6 +188,7 @@ fn Memory.drop_last_page(edit self, slot: Size) {
   claim @guests.size == old @guests.size and @keeps_other_guests(old self, slot)
   claim @guests[slot].pages.size == (old @guests)[slot].pages.size - 1
   claim @counts_losses_as_dropped(old self) and @held_pages() <= (old self).held_pages()
+  claim @prolongs_no_search(old self)
   claim never panics
   claim terminates
 
@@ -243,6 +248,7 @@ pub fn Memory.set_sharing(edit self, slot: Size, sharing: Sharing) {
     @saved_pages() == (old self).saved_pages() and @keeps_progress(old self, slot)
   }
 
+  claim @prolongs_no_search(old self)
   claim never panics
   claim terminates
 
@@ -274,6 +280,7 @@ fn Memory.separate(edit self, slot: Size, number: Size) {
   claim @contents(slot, number) == (old self).contents(slot, number)
   claim @keeps_other_pages(old self, slot, number)
   claim @counts_losses_as_dropped(old self)
+  claim @prolongs_no_search(old self)
   claim never panics
   claim terminates
 

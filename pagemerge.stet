@@ -67,7 +67,7 @@ pub data Step {
   merged: Size = 0,
   // Pages that were passed over because they're new, were written or keep changing.
   changing: Size = 0,
-  // Whether the step reached the end of the last guest. The next one starts a new pass.
+  // Whether the step reached the end of its pass. The next one starts a new pass.
   finished_pass: Bool = false,
 }
 
@@ -98,10 +98,20 @@ pub fn Stats.saved_bytes(self) -> Int {
 // The page that the scanner visits next.
 type Cursor { slot: Size = 0, page: Size = 0 }
 
+// A pass covers the guests that were there at its first step. A later guest is in a later slot, or
+// in a removed guest's with a later serial.
+type Pass { slot_count: Size, next_serial: Size }
+
+fn Pass.covers(self, guest: memory.Guest) -> Bool {
+  guest.serial is some(serial) and serial < @next_serial
+}
+
 // It's unique so that gigabytes of memory are never copied by accident.
 pub unique type Host {
   memory: Memory = Memory.new(),
   next_serial: Size = 0,
+  // The pass that's under way, if there is one.
+  pass: Pass? = none,
   cursor: Cursor = Cursor {},
   limit: Limit? = none,
 }
@@ -109,12 +119,19 @@ pub unique type Host {
   claim if @limit is some(limit) { @memory.held_pages() <= limit }
   claim every pub method except [set_limit] { @limit == old @limit }
   // Nothing that a guest does can send the scanner back, and so keep it from the pages ahead.
-  claim every pub method except [scan] { @cursor == old @cursor }
+  claim every pub method except [scan] { @pass == old @pass and @cursor == old @cursor }
   // Each step brings the end of its pass closer, and no call puts it off, so every pass ends.
   claim every pub method except [scan] {
     if (old self).is_in_pass() { @left_in_pass() <= (old self).left_in_pass() }
   }
-  claim @cursor.slot <= @memory.guests.size
+  claim if @pass is some(pass) {
+    @cursor.slot <= pass.slot_count <= @memory.guests.size and pass.next_serial <= @next_serial
+  } else {
+    @cursor == Cursor {}
+  }
+  claim every slot, guest in @memory.guests {
+    if @pass is some(pass) and pass.covers(guest) { slot < pass.slot_count }
+  }
   // No serial is given out twice, so a removed guest's id stays dead.
   claim every guest in @memory.guests {
     if guest.serial is some(serial) { serial < @next_serial }
@@ -188,6 +205,7 @@ pub fn Host.add_guest(
     }
   }
 
+  claim if succeeds { @waits_for_next_pass(result) == (old self).is_in_pass() }
   claim every other: GuestId { not (old self).has_guest(other) or @keeps(old self, other) }
   claim @memory.has_counted(old @memory, merged: 0, undone: 0, dropped: 0)
   claim never panics except [counter.is_full]
@@ -252,6 +270,8 @@ pub fn Host.clone_guest(edit self, source: GuestId, sharing: Sharing) -> GuestId
       (old @memory).merges_by_cloning(source.slot, sharing, page_count),
     )
   }
+
+  claim if succeeds { @waits_for_next_pass(result) == (old self).is_in_pass() }
 
   // This includes the source.
   claim every other: GuestId { not (old self).has_guest(other) or @keeps(old self, other) }
@@ -465,7 +485,8 @@ pub fn Host.is_merged(self, id: GuestId, address: Int) -> Bool fails Problem {
 }
 
 // Visits pages from where the last step stopped, until the budget is spent or the pass ends. A step
-// never starts a second pass, so guests get to run between any two visits to a page.
+// never starts a second pass, so guests get to run between any two visits to a page. A guest that
+// was added or cloned since the pass's first step waits for the next pass.
 pub fn Host.scan(edit self, budget: Budget = default_budget) -> Step {
   // No guest reads different bytes because of a merge.
   claim every id: GuestId {
@@ -478,7 +499,13 @@ pub fn Host.scan(edit self, budget: Budget = default_budget) -> Step {
   claim @has_merged_no_written_page(old self)
 
   // One that the step didn't reach is still marked as written.
-  claim @keeps_writes_marked_outside(old self, @end_of(result))
+  claim @keeps_writes_marked_outside(old self, @end_of(old self, result))
+
+  // A pass lasts from its first step to its last, and visits no guest that came in between.
+  claim @pass == if result.finished_pass { none } else { some((old self).current_pass()) }
+  claim before Memory.visit(held, slot, _, _) {
+    slot < held.guests.size and (old self).current_pass().covers(held.guests[slot])
+  }
 
   // Each merge that it reports frees a page, and is added to the total.
   claim @memory.has_merged(old @memory, result.merged)
@@ -504,7 +531,7 @@ pub fn Host.scan(edit self, budget: Budget = default_budget) -> Step {
   // 64 for each checksum, walk and comparison.
   claim result.work
     == Memory.visit.calls.size
-      + (@end_of(result).slot - old @cursor.slot)
+      + (@end_of(old self, result).slot - old @cursor.slot)
       + 64 * page.costly_calls()
 
   claim never uses tree.Tree.seek except [copies.Copies.search]
@@ -517,15 +544,19 @@ pub fn Host.scan(edit self, budget: Budget = default_budget) -> Step {
   claim never panics except [counter.is_full]
   claim terminates
 
+  pass = @current_pass()
+  @pass = pass
+
   var step = Step {}
-  while @cursor.slot < @memory.guests.size {
+  while @cursor.slot < pass.slot_count {
+    invariant @pass == pass
     invariant step.work <= budget
     invariant step.work
       == Memory.visit.calls.size + (@cursor.slot - old @cursor.slot) + 64 * page.costly_calls()
     invariant @memory.has_merged(old @memory, step.merged)
     invariant @has_merged_no_written_page(old self)
     invariant if step.work == 0 {
-      identical(self, old self)
+      identical(@memory, old @memory) and @cursor == old @cursor
     } else {
       (old @cursor).is_before(@cursor.slot, @cursor.page)
     }
@@ -533,9 +564,9 @@ pub fn Host.scan(edit self, budget: Budget = default_budget) -> Step {
     invariant @keeps_writes_marked_outside(old self, @cursor)
     invariant @has_skipped_no_page(old self)
     invariant step.work == 0
-      or @cursor.position(old @memory.guests) > (old @cursor).position(old @memory.guests)
+      or pass.ahead_of(@cursor, old @memory.guests) < pass.ahead_of(old @cursor, old @memory.guests)
     invariant @memory.copies.count - old @memory.copies.count
-      <= @cursor.position(old @memory.guests) - (old @cursor).position(old @memory.guests)
+      <= pass.ahead_of(old @cursor, old @memory.guests) - pass.ahead_of(@cursor, old @memory.guests)
 
     // Even with no limit on its budget, a step is too short for its counts to overflow.
     invariant step.merged + step.changing <= step.pages <= @cursor.pages_passed(old @memory.guests)
@@ -547,7 +578,7 @@ pub fn Host.scan(edit self, budget: Budget = default_budget) -> Step {
     if step.work == budget { return step }
 
     guest = @memory.guests[@cursor.slot]
-    if guest.sharing is :refused or @cursor.page >= guest.pages.size {
+    if not pass.covers(guest) or guest.sharing is :refused or @cursor.page >= guest.pages.size {
       @cursor = Cursor { slot: @cursor.slot + 1 }
       step.work += page.look_cost
       continue
@@ -566,6 +597,7 @@ pub fn Host.scan(edit self, budget: Budget = default_budget) -> Step {
     @cursor.page += 1
   }
 
+  @pass = none
   @cursor = Cursor {}
   step.finished_pass = true
   step
@@ -592,6 +624,11 @@ pub fn Host.stats(self) -> Stats {
     merges_undone: @memory.merges_undone,
     merges_dropped: @memory.merges_dropped,
   }
+}
+
+// Returns the pass that's under way, or else the one that a step would begin now.
+fn Host.current_pass(self) -> Pass {
+  @pass else Pass { slot_count: @memory.guests.size, next_serial: @next_serial }
 }
 
 fn Host.slot_of(self, id: GuestId) -> Size fails Problem {
@@ -693,14 +730,18 @@ pub spec fn Host.passes_left(self, id: GuestId, address: Int) -> Int {
   if @has_range(id, address, 1) { @page_passes_left(id.slot, address / page_size) } else { 0 }
 }
 
-pub spec fn Host.is_in_pass(self) -> Bool { @cursor != Cursor {} }
+pub spec fn Host.is_in_pass(self) -> Bool { @pass is not none }
+
+pub spec fn Host.waits_for_next_pass(self, id: GuestId) -> Bool {
+  @has_guest(id) and not @current_pass().covers(@memory.guests[id.slot])
+}
 
 // A limit on the steps that can go by before the one that ends this pass. Each page or guest that's
 // ahead may need a search of every level, and may add a copy that later restarts another search.
 pub spec fn Host.left_in_pass(self) -> Int {
   claim result >= 0
 
-  ahead = @memory.guests.size + @memory.page_count - @cursor.position(@memory.guests)
+  ahead = @current_pass().ahead_of(@cursor, @memory.guests)
   ahead * (1 + 2 * tree.max_height) + @memory.comparisons_left(@cursor.slot, @cursor.page)
 }
 
@@ -771,8 +812,8 @@ pub spec fn Host.is_after_discard(self, before: Host, id: GuestId, start: Int, s
 }
 
 // Where the latest step stopped, before any return to the start.
-spec fn Host.end_of(self, step: Step) -> Cursor {
-  if step.finished_pass { Cursor { slot: @memory.guests.size } } else { @cursor }
+spec fn Host.end_of(self, before: Host, step: Step) -> Cursor {
+  if step.finished_pass { Cursor { slot: before.current_pass().slot_count } } else { @cursor }
 }
 
 spec fn Cursor.is_before(self, slot: Int, number: Int) -> Bool {
@@ -784,12 +825,27 @@ spec fn Cursor.pages_passed(self, guests: [memory.Guest]) -> Int {
     + if @slot < guests.size { min(@page, guests[@slot].pages.size) } else { 0 }
 }
 
-spec fn Cursor.position(self, guests: [memory.Guest]) -> Int { @slot + @pages_passed(guests) }
+spec fn Pass.pages_of(self, guest: memory.Guest) -> Int {
+  if @covers(guest) { guest.pages.size } else { 0 }
+}
 
-// A page that's behind the cursor gets no visit in the pass that's under way.
+// The slots that the pass has yet to leave, and the pages that it may yet look at.
+spec fn Pass.ahead_of(self, cursor: Cursor, guests: [memory.Guest]) -> Int {
+  claim result >= 0
+
+  if not cursor.slot < @slot_count <= guests.size { return 0 }
+  @slot_count
+    - cursor.slot
+    + max(@pages_of(guests[cursor.slot]) - cursor.page, 0)
+    + guests[cursor.slot + 1..@slot_count].sum(guest => @pages_of(guest))
+}
+
+// A page gets no visit in the pass that's under way if it's behind the cursor, or came too late.
 spec fn Host.page_passes_left(self, slot: Int, number: Int) -> Int {
   visits = @memory.visits_left(slot, number)
-  if visits == 0 or @cursor.is_before(slot, number + 1) { visits } else { visits + 1 }
+  if visits == 0 { return 0 }
+  is_ahead = @cursor.is_before(slot, number + 1) and @current_pass().covers(@memory.guests[slot])
+  if is_ahead { visits } else { visits + 1 }
 }
 
 spec fn Host.has_skipped_no_page(self, before: Host) -> Bool {

@@ -148,6 +148,14 @@ test "cloning either twin's guest doesn't restart a paused search" {
   expect host.scan(min_budget).merged == 1 and host.is_merged(late, 0)
 }
 
+test "a pass begins with its first step, even one that moves past no page" {
+  var host = Host.new()
+  _ = add_deepest_twin(edit host, 5)
+  expect host.scan(min_budget) == Step { work: min_budget }
+  _ = add_guest(edit host, "a")
+  expect host.scan() is Step { pages: 13, changing: 0, finished_pass: true, .. }
+}
+
 test "a clone that takes the slot of a paused search doesn't inherit it" {
   var host = Host.new()
   (late, guest) = add_deepest_twin(edit host, 5)
@@ -157,7 +165,7 @@ test "a clone that takes the slot of a paused search doesn't inherit it" {
   host.remove_guest(late)
   cloned = host.clone_guest(guest, :refused)
   host.set_sharing(cloned, :allowed)
-  run_passes(edit host, 1, min_budget)
+  run_passes(edit host, 2, min_budget)
   expect host.stats().merges == 0
   run_passes(edit host, 1, min_budget)
   expect host.stats().merges == fewest_pages(5)

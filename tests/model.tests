@@ -41,6 +41,8 @@ type World {
   host: Host,
   tight: Host,
   guests: List<Plain> = [],
+  // The guests that were there at the first step of the pass under way.
+  in_pass: List<GuestId>? = none,
   merges: Int = 0,
   undone: Int = 0,
   refusals: Int = 0,
@@ -204,7 +206,9 @@ fn World.scan(edit self, budget: Int) -> Bool {
   @repeat(host => { expect host.scan(budget) == step })
   expect step.work <= budget and step.merged == @saved_pages() - saved_before
   @merges += step.merged
+  in_pass = @in_pass.take() else @guests.map(guest => guest.id)
   for edit guest in @guests {
+    if not in_pass.has(guest.id) { continue }
     for edit age in guest.ages {
       age = match age {
         :empty => :empty
@@ -214,6 +218,7 @@ fn World.scan(edit self, budget: Int) -> Bool {
     }
   }
 
+  if not step.finished_pass { @in_pass = in_pass }
   step.finished_pass
 }
 
