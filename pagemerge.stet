@@ -118,6 +118,8 @@ pub unique type Host {
   // It never holds more pages than its limit, which only `set_limit` changes.
   claim if @limit is some(limit) { @memory.held_pages() <= limit }
   claim every pub method except [set_limit] { @limit == old @limit }
+  // No call loses the limit.
+  claim every pub method { old @limit is none or @limit is not none }
   // Nothing that a guest does can send the scanner back, and so keep it from the pages ahead.
   claim every pub method except [scan] { @pass == old @pass and @cursor == old @cursor }
   // Each step brings the end of its pass closer, and no call puts it off, so every pass ends.
