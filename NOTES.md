@@ -29,6 +29,7 @@
 14. Cloning changes nothing that another guest reads, and puts off no page's merge by a pass.
 15. No call can keep a pass from ending, and guests that are added or cloned during a pass add no
     work to it.
+16. A limit goes only when I ask to remove it.
 
 ## Other rules
 - An id is only for the Host that gave it.

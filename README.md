@@ -38,7 +38,8 @@ fn main() {
 | `set_sharing(guest, sharing)` | Changes its permission. Refusing separates its pages at once. |
 | `read(guest, address, edit out)`, `write(guest, address, bytes)` | Read and write any range of its bytes. |
 | `discard(guest, address, size)` | Empties the pages wholly inside a range of bytes, and returns the pages of memory that it freed. |
-| `set_limit(pages)` | Limits the pages that the Host really holds. `none` removes the limit, and a new Host has none. |
+| `set_limit(pages)` | Limits the pages that the Host really holds. A new Host has no limit. |
+| `remove_limit()` | Removes the limit, if there is one. It never fails, and changes nothing else. |
 | `memory_size(guest)`, `is_merged(guest, address)` | Give its size in bytes, and say whether a page is shared. |
 | `scan(budget)` | Takes one step, and returns the work done, the pages merged and whether a pass ended. |
 | `stats()` | Gives `saved_bytes()`, `saved_pages()`, `merges_undone`, `resident_pages` (those held), `empty_pages`, `limit` and other totals. |
@@ -161,11 +162,12 @@ its bookkeeping, or about when a freed page goes back to the operating system.
 - **Every call on a Host ends, and none panics,** unless a total passes 2^56 merges or guests added.
   The machine's running out of memory isn't covered. A budget under 129, or a negative page count
   or limit, panics in your code, before the call, so check a number from outside with `Budget.of`,
-  `Size.of` or `Limit.of`. Each gives `none` for a bad number. Don't pass that on to `set_limit`,
-  where `none` removes the limit.
+  `Size.of` or `Limit.of`. Each gives `none` for a bad number.
 - **A Host never holds more pages than its limit, and never refuses a call that would fit.** If
   adding, cloning, writing or refusing is out of memory, the same call with no limit succeeds, and
-  the Host then holds more than the limit allowed (proved.stet). Only `set_limit` changes the limit.
+  the Host then holds more than the limit allowed (proved.stet).
+- **A limit goes only when you call `remove_limit`,** which changes nothing else. Apart from that,
+  only `set_limit` changes it.
 - **A guest reads what it last wrote, what it started with where it never wrote, or zeros where it
   has since discarded the page.** No scan, and nothing that another guest does, changes that. So
   pages merge only if all of their bytes are equal, whatever their checksums are.

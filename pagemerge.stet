@@ -115,11 +115,11 @@ pub unique type Host {
   cursor: Cursor = Cursor {},
   limit: Limit? = none,
 }
-  // It never holds more pages than its limit, which only `set_limit` changes.
+  // It never holds more pages than its limit, which only `set_limit` and `remove_limit` change.
   claim if @limit is some(limit) { @memory.held_pages() <= limit }
-  claim every pub method except [set_limit] { @limit == old @limit }
-  // No call loses the limit.
-  claim every pub method { old @limit is none or @limit is not none }
+  claim every pub method except [set_limit, remove_limit] { @limit == old @limit }
+  // A limit goes only when the caller asks to remove it.
+  claim every pub method except [remove_limit] { old @limit is none or @limit is not none }
   // Nothing that a guest does can send the scanner back, and so keep it from the pages ahead.
   claim every pub method except [scan] { @pass == old @pass and @cursor == old @cursor }
   // Each step brings the end of its pass closer, and no call puts it off, so every pass ends.
@@ -154,9 +154,9 @@ pub fn Host.new() -> Host {
   Host {}
 }
 
-// Sets the most pages of memory that the Host may hold, or removes the limit if it's none.
-pub fn Host.set_limit(edit self, limit: Limit?) fails Problem {
-  claim if limit is some(pages) and pages < (old @memory).held_pages() {
+// Sets the most pages of memory that the Host may hold.
+pub fn Host.set_limit(edit self, limit: Limit) fails Problem {
+  claim if limit < (old @memory).held_pages() {
     fails :out_of_memory and identical(self, old self)
   } else {
     succeeds and @limit == limit
@@ -166,8 +166,17 @@ pub fn Host.set_limit(edit self, limit: Limit?) fails Problem {
   claim never panics
   claim terminates
 
-  if limit is some(pages) and @memory.resident_pages() > pages { fail :out_of_memory }
+  if @memory.resident_pages() > limit { fail :out_of_memory }
   @limit = limit
+}
+
+// Lets the Host hold any number of pages, as a new one may.
+pub fn Host.remove_limit(edit self) {
+  claim identical(self, Host { ..old self, limit: none })
+  claim never panics
+  claim terminates
+
+  @limit = none
 }
 
 // Adds a guest whose memory is all zeros. Its pages are allocated at once, unless it's `:empty`.

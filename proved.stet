@@ -103,7 +103,7 @@ pub fn limit_is_exact(edit host: Host, call: Call) -> Bool {
   limit = host.stats().limit else return true
   call.make(edit host) catch problem {
     if problem is not :out_of_memory { return true }
-    host.set_limit(none)
+    host.remove_limit()
     call.make(edit host)
     return host.stats().resident_pages > limit
   }

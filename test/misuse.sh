@@ -27,5 +27,5 @@ for limit in 'none' 'pagemerge.Limit.of(-1)'; do
   fi
 
   cat "$folder/out"
-  grep -q 'main.stet:5' "$folder/out"
+  grep -q 'main.stet:5:.*type-mismatch' "$folder/out"
 done

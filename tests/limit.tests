@@ -13,8 +13,23 @@ test "a limit can be set, changed and removed, and merging makes room under it" 
   expect host.set_limit(2) fails :out_of_memory
   expect host.stats().resident_pages == 3 and host.stats().limit == 4
   host.set_limit(3)
-  host.set_limit(none)
+  host.remove_limit()
   expect host.add_guest(10, :allowed) succeeds
+}
+
+test "removing the limit changes no other total, and can be done twice" {
+  var host = Host.new()
+  host.set_limit(2)
+  _ = add_guest(edit host, each("", "aa"))
+  settle(edit host)
+  expect host.add_guest(1000, :allowed) fails :out_of_memory
+
+  before = host.stats()
+  host.remove_limit()
+  expect host.stats() == Stats { ..before, limit: none }
+  expect host.add_guest(1000, :allowed) succeeds
+  host.remove_limit()
+  expect host.stats().limit is none
 }
 
 test "a write to empty pages is refused whole, unless all of them fit" {
