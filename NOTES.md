@@ -30,6 +30,8 @@
 15. No call can keep a pass from ending, and guests that are added or cloned during a pass add no
     work to it.
 16. A limit goes only when I ask to remove it.
+17. If a guest and all its clones have always refused sharing, their bytes change no answer that the
+    others get.
 
 ## Other rules
 - An id is only for the Host that gave it.

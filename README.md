@@ -44,6 +44,18 @@ fn main() {
 | `scan(budget)` | Takes one step, and returns the work done, the pages merged and whether a pass ended. |
 | `stats()` | Gives `saved_bytes()`, `saved_pages()`, `merges_undone`, `resident_pages` (those held), `empty_pages`, `limit` and other totals. |
 
+**Allowing sharing reveals what a guest holds.** Another guest can write a guess at a whole page,
+wait for the scanner, and see whether it was merged. If it was, discarding it frees nothing, and on
+a full Host, writing to it is out of memory. `is_merged`, the totals and the time that a write takes
+tell it too. To keep a guest's bytes secret:
+- **Refuse from the start,** when you add it. A later refusal can be out of memory, and its pages
+  then go on merging.
+- **Have every clone refuse too,** and every clone of those. One that allows sharing gives away the
+  bytes that it started with, even if its source refuses.
+
+If a guest and all its clones have always refused sharing, their bytes change no answer that the
+others get. The number of pages that they hold still shows, in the totals and under a limit.
+
 A call that fails changes nothing, and fails with `:no_such_guest`, `:out_of_range`,
 `:too_many_pages` or `:out_of_memory`.
 
@@ -218,7 +230,8 @@ The claims are at the top of each function in pagemerge.stet, and the lemmas are
   just after its first visit ever, and that pages which change in every pass are seldom read.
 - The counts `Step.pages` and `Step.changing`, whether a bad id or range gives `:no_such_guest` or
   `:out_of_range`, and each failure's message.
-- That the scanner never reads a guest that refuses sharing.
+- That the scanner never reads a guest that refuses sharing, and that if it and all its clones have
+  always refused, their bytes change no answer that the others get.
 - That an empty guest of 4 GiB takes under a twentieth of that, and that the process uses freed
   pages again.
 

@@ -36,6 +36,8 @@ pub type Budget = Int where it >= min_budget
 pub type Limit = Int where it >= 0
 
 // Whether a guest's owner lets its pages be merged, with each other or with those of other guests.
+// Allowing it lets those test guesses at its pages. To keep them secret, refuse from the start, and
+// have every clone refuse too.
 pub type Sharing = memory.Sharing
 
 // Whether a new guest's pages all get memory at once, or each when it's first written.
