@@ -56,6 +56,16 @@ test "a guest with more pages than can be numbered is refused" {
   expect host.add_guest(max_pages, :allowed) fails :too_many_pages
 }
 
+test "a page count can be as large as any number, and is then too many pages" {
+  var host = Host.new()
+  if each(false, true) { host.set_limit(0) }
+  before = host.stats()
+  page_count = each(1 << 56, (1 << 56) + 1, Int.max_value())
+  expect host.add_guest(page_count, :allowed, each(:full, :empty)) fails :too_many_pages
+  expect host.stats() == before
+  expect host.add_guest(1, :allowed, :empty) succeeds
+}
+
 test "each problem says what went wrong" {
   expect "{pagemerge.Problem.no_such_guest}" == "there is no such guest"
   expect "{pagemerge.Problem.out_of_range}" == "that is outside the guest's memory"
