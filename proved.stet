@@ -79,6 +79,23 @@ pub fn saving_is_in_range(host: Host) -> Bool {
   0 <= stats.saved_bytes() <= stats.guest_pages * pagemerge.page_size
 }
 
+// A call's own claims only cover the numbers that fit its parameters' types, and any other panics
+// in the caller. This passes a number to each parameter that takes one, to show that none is too
+// large.
+pub fn no_number_is_too_large(edit host: Host, id: GuestId, backing: Backing, number: Int) {
+  proved require number >= 0
+  claim never panics except [counter.is_full]
+
+  var byte = [u8(0)]
+  _ = host.add_guest(number, :allowed, backing) catch _ {}
+  host.set_limit(number) catch _ {}
+  host.read(id, number, edit byte) catch _ {}
+  host.write(id, number, byte) catch _ {}
+  _ = host.discard(id, number, number) catch _ {}
+  _ = host.is_merged(id, number) catch _ {}
+  if number >= pagemerge.min_budget { _ = host.scan(number) }
+}
+
 // The calls that can take more memory.
 pub type Call =
   | add_guest(Size, Sharing, Backing)

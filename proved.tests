@@ -33,6 +33,11 @@ test "the rules apply to a real host" {
   expect limit_is_exact(edit host, call)
 }
 
+test "the rule about large numbers applies to a real host" {
+  var (host, guest) = restless_twins()
+  no_number_is_too_large(edit host, guest, each(:full, :empty), each(0, 129, Int.max_value()))
+}
+
 test "the rules about clones apply to a real host" {
   var (host, guest) = restless_twins()
   expect quiet_guest_clones_for_free(edit host, default_budget, guest)
