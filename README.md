@@ -174,7 +174,9 @@ its bookkeeping, or about when a freed page goes back to the operating system.
 - **Every call on a Host ends, and none panics,** unless a total passes 2^56 merges or guests added.
   The machine's running out of memory isn't covered. A budget under 129, or a negative page count
   or limit, panics in your code, before the call, so check a number from outside with `Budget.of`,
-  `Size.of` or `Limit.of`. Each gives `none` for a bad number.
+  `PageCount.of` or `Limit.of`, as in `PageCount.of(number) else { … }`. Each gives `none` for a bad
+  number. No number is large enough to panic (proved.stet), and a page count that's too large is
+  `:too_many_pages`.
 - **A Host never holds more pages than its limit, and never refuses a call that would fit.** If
   adding, cloning, writing or refusing is out of memory, the same call with no limit succeeds, and
   the Host then holds more than the limit allowed (proved.stet).

@@ -32,6 +32,9 @@ claim default_budget >= page.max_search_cost
 
 pub type Budget = Int where it >= min_budget
 
+// The size that's asked for a new guest. One that's too large is `:too_many_pages`.
+pub type PageCount = Int where it >= 0
+
 // The most pages of memory that a Host may hold. Bookkeeping isn't counted.
 pub type Limit = Int where it >= 0
 
@@ -184,7 +187,7 @@ pub fn Host.remove_limit(edit self) {
 // Adds a guest whose memory is all zeros. Its pages are allocated at once, unless it's `:empty`.
 pub fn Host.add_guest(
   edit self,
-  page_count: Size,
+  page_count: PageCount,
   sharing: Sharing,
   backing: Backing = :full,
 ) -> GuestId fails Problem {

@@ -1,7 +1,7 @@
 // Rules about several calls. Nothing has to run these functions, since they're proved for any Host.
 
 import ./counter
-import ./pagemerge { Backing, Budget, GuestId, Host, Problem, Sharing }
+import ./pagemerge { Backing, Budget, GuestId, Host, PageCount, Problem, Sharing }
 
 // Twins that have stopped changing are merged by the end of the pass under way and 18 more,
 // whatever the budget is and whatever the other pages hold.
@@ -98,7 +98,7 @@ pub fn no_number_is_too_large(edit host: Host, id: GuestId, backing: Backing, nu
 
 // The calls that can take more memory.
 pub type Call =
-  | add_guest(Size, Sharing, Backing)
+  | add_guest(PageCount, Sharing, Backing)
   | clone_guest(GuestId, Sharing)
   | write(GuestId, Int, List<u8>)
   | set_sharing(GuestId, Sharing)

@@ -1,4 +1,4 @@
-import pagemerge { Host, max_pages, page_size }
+import pagemerge { Host, PageCount, max_pages, page_size }
 import ./helpers { bytes_at }
 
 test "a new guest's memory is all zeros" {
@@ -65,6 +65,8 @@ test "a page count can be as large as any number, and is then too many pages" {
   expect host.stats() == before
   expect host.add_guest(1, :allowed, :empty) succeeds
 }
+
+expect PageCount.of(-1) is none and PageCount.of(Int.max_value()) is not none
 
 test "each problem says what went wrong" {
   expect "{pagemerge.Problem.no_such_guest}" == "there is no such guest"
