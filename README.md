@@ -165,7 +165,8 @@ collide and a search runs out of budget, the next step carries on with it.
 With twenty guests of 512 MiB on one server core, a checksum took about 0.7 µs, a search and merge
 1.8 µs, a look at a settled page 7 ns, and a step with the default budget 30 to 65 µs. To measure
 your own machine, run `stet build bench/main.stet -o tmp/bench && tmp/bench 64`, where 64 is the MiB
-in each guest.
+in each guest. A write and a read of 8 bytes, in pages that were in the cache, took about 10 ns
+together: `stet build bench/words.stet -o tmp/words && tmp/words pairs 50000000`.
 
 ## What's proved
 Memory here means the pages that a Host holds for its guests. Nothing is proved about the size of
@@ -236,6 +237,7 @@ The claims are at the top of each function in pagemerge.stet, and the lemmas are
   always refused, their bytes change no answer that the others get.
 - That an empty guest of 4 GiB takes under a twentieth of that, and that the process uses freed
   pages again.
+- That small reads and writes stay cheap. A script counts their instructions, on x86-64.
 
 The tests compare a Host with plain memory, repeat each call under the tightest limit that it should
 fit in, use pages whose checksums really collide, search the deepest trees that up to 232 such pages

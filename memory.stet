@@ -326,10 +326,31 @@ pub fn Memory.write(edit self, slot: Size, number: Size, offset: Size, bytes: [u
   claim never panics
   claim terminates
 
+  if @write_in_place(slot, number, offset, bytes) { return }
   if @is_merged(slot, number) { @merges_undone += 1 }
   if @guests[slot].pages[number] is :empty { @empty_count -= 1 }
   if @guests[slot].pages[number].is_last_user(@copies) { @paused = none }
   @guests[slot].pages[number].write(edit @copies, offset, bytes)
+}
+
+// Writes and returns true if the page has its own bytes and the write fits in it, since no count
+// changes then. Otherwise it does nothing.
+pub fn Memory.write_in_place(
+  edit self,
+  slot: Size,
+  number: Size,
+  offset: Size,
+  bytes: [u8],
+) -> Bool {
+  proved require @has_page(slot, number)
+  claim if not result { identical(self, old self) }
+  claim never panics
+  claim terminates
+
+  if offset + bytes.size > page_size { return false }
+  :own(own) = edit @guests[slot].pages[number] else return false
+  own.write(offset, bytes)
+  true
 }
 
 pub fn Memory.visit(edit self, slot: Size, number: Size, budget: Int) -> Visit {

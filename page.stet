@@ -138,8 +138,14 @@ pub fn Page.write(edit self, edit copies: Copies, offset: Size, bytes: [u8]) {
 
   if self is :empty { self = Page.zeros() } else { @separate(edit copies) }
   :own(own) = edit self else panic("the page has just been given its own bytes")
-  own.bytes.value[offset..offset + bytes.size].copy_from(bytes)
-  own.history.note_write()
+  own.write(offset, bytes)
+}
+
+pub fn OwnPage.write(edit self, offset: Size, bytes: [u8]) {
+  require offset + bytes.size <= page_size
+
+  @bytes.value[offset..offset + bytes.size].copy_from(bytes)
+  @history.note_write()
 }
 
 // Makes the page empty. That frees its memory, unless other pages share it.

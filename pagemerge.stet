@@ -417,7 +417,10 @@ pub fn Host.write(edit self, id: GuestId, address: Int, bytes: [u8]) fails Probl
   @check_range(id, address, bytes.size)
   if bytes.is_empty() { return }
 
+  // Most writes are to one page that already has its own bytes, and those need no room.
   first = address / page_size
+  if @memory.write_in_place(id.slot, first, address % page_size, bytes) { return }
+
   end = (address + bytes.size).ceil_div(page_size)
   @check_room(() => @memory.pages_to_write(id.slot, first, end))
 
@@ -657,8 +660,9 @@ fn Host.check_range(self, id: GuestId, address: Int, size: Int) fails Problem {
   if size < 0 or not 0 <= address <= end - size { fail :out_of_range }
 }
 
-// The pages that a call needs are only counted if there's a limit.
-fn Host.check_room(self, needed: fn() -> Int) fails Problem {
+// The pages that a call needs are only counted if there's a limit. It's inline so that a write
+// with no limit pays for a test, and not for a call.
+inline fn Host.check_room(self, needed: fn() -> Int) fails Problem {
   if @limit is some(limit) and needed() > limit - @memory.resident_pages() { fail :out_of_memory }
 }
 
