@@ -584,6 +584,9 @@ pub spec fn Memory.visits_left(self, slot: Int, number: Int) -> Int {
 // it. Each copy can restart it once, by going.
 pub spec fn Memory.comparisons_left(self, slot: Int, number: Int) -> Int {
   opaque
+
+  claim 0 <= result - @copies.count * tree.max_height <= tree.max_height
+
   @levels_left(slot, number) + @copies.count * tree.max_height
 }
 

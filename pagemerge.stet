@@ -568,52 +568,43 @@ pub fn Host.scan(edit self, budget: Budget = default_budget) -> Step {
 
   var step = Step {}
   while @cursor.slot < pass.slot_count {
-    invariant @pass == pass
-    invariant step.work <= budget
+    invariant @is_partway_through(old self, step) and step.work <= budget
     invariant step.work
       == Memory.visit.calls.size + (@cursor.slot - old @cursor.slot) + 64 * page.costly_calls()
-    invariant @memory.has_merged(old @memory, step.merged)
-    invariant @has_merged_no_written_page(old self)
-    invariant if step.work == 0 {
-      identical(@memory, old @memory) and @cursor == old @cursor
-    } else {
-      (old @cursor).is_before(@cursor.slot, @cursor.page)
+    decreases pass.slot_count - @cursor.slot
+
+    guest = @memory.guests[@cursor.slot]
+    end = if pass.covers(guest) and guest.sharing is :allowed { guest.pages.size } else { 0 }
+    spec slot = @cursor.slot
+    while @cursor.page < end {
+      invariant @is_partway_through(old self, step) and step.work <= budget and @cursor.slot == slot
+      invariant step.work
+        == Memory.visit.calls.size + (@cursor.slot - old @cursor.slot) + 64 * page.costly_calls()
+      decreases end - @cursor.page
+
+      proof pages_passed_are_few(old @memory, @cursor)
+
+      if step.work == budget { return step }
+      spec before = @memory
+      visit = @memory.visit(@cursor.slot, @cursor.page, budget - step.work)
+      prove pass.ahead_of(@cursor, @memory.guests) == pass.ahead_of(@cursor, before.guests)
+      step.work += visit.work
+      match visit.outcome {
+        :merged => step.merged += 1
+        :changing => step.changing += 1
+        :empty | :already_settled | :no_twin => {}
+        :over_budget | :paused(_) => return step
+      }
+
+      step.pages += 1
+      @cursor.page += 1
     }
-
-    invariant @keeps_writes_marked_outside(old self, @cursor)
-    invariant @has_skipped_no_page(old self)
-    invariant step.work == 0
-      or pass.ahead_of(@cursor, old @memory.guests) < pass.ahead_of(old @cursor, old @memory.guests)
-    invariant @memory.copies.count - old @memory.copies.count
-      <= pass.ahead_of(old @cursor, old @memory.guests) - pass.ahead_of(@cursor, old @memory.guests)
-
-    // Even with no limit on its budget, a step is too short for its counts to overflow.
-    invariant step.merged + step.changing <= step.pages <= @cursor.pages_passed(old @memory.guests)
-    invariant step.work <= @cursor.slot + step.pages * page.max_search_cost
-    decreases (@memory.guests.size - @cursor.slot, Size.largest() - @cursor.page)
 
     proof pages_passed_are_few(old @memory, @cursor)
 
     if step.work == budget { return step }
-
-    guest = @memory.guests[@cursor.slot]
-    if not pass.covers(guest) or guest.sharing is :refused or @cursor.page >= guest.pages.size {
-      @cursor = Cursor { slot: @cursor.slot + 1 }
-      step.work += page.look_cost
-      continue
-    }
-
-    visit = @memory.visit(@cursor.slot, @cursor.page, budget - step.work)
-    step.work += visit.work
-    match visit.outcome {
-      :merged => step.merged += 1
-      :changing => step.changing += 1
-      :empty | :already_settled | :no_twin => {}
-      :over_budget | :paused(_) => return step
-    }
-
-    step.pages += 1
-    @cursor.page += 1
+    @cursor = Cursor { slot: @cursor.slot + 1 }
+    step.work += page.look_cost
   }
 
   @pass = none
@@ -829,6 +820,29 @@ pub spec fn Host.is_after_discard(self, before: Host, id: GuestId, start: Int, s
         and @passes_left(id, address) == before.passes_left(id, address)
     }
   }
+}
+
+// What holds between any two visits of a step that began with the Host as `before`.
+spec fn Host.is_partway_through(self, before: Host, step: Step) -> Bool {
+  pass = before.current_pass()
+  guests = before.memory.guests
+  moved = pass.ahead_of(before.cursor, guests) - pass.ahead_of(@cursor, @memory.guests)
+  @pass == pass
+    and @memory.has_guests_of(before.memory)
+    and @memory.has_contents_of(before.memory)
+    and @memory.has_merged(before.memory, step.merged)
+    and @has_merged_no_written_page(before)
+    and @keeps_writes_marked_outside(before, @cursor)
+    and @has_skipped_no_page(before)
+    and @memory.copies.count - before.memory.copies.count <= moved
+    // Even with no limit on its budget, a step is too short for its counts to overflow.
+    and step.merged + step.changing <= step.pages <= @cursor.pages_passed(guests)
+    and step.work <= @cursor.slot + step.pages * page.max_search_cost
+    and if step.work == 0 {
+      identical(@memory, before.memory) and @cursor == before.cursor
+    } else {
+      before.cursor.is_before(@cursor.slot, @cursor.page) and moved > 0
+    }
 }
 
 // Where the latest step stopped, before any return to the start.
