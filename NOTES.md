@@ -1,13 +1,10 @@
 # Notes
 
 ## Open questions
-- **Should a clone that refuses sharing be merged with its source?** The ticket merges a clone's
-  pages at once, and makes no exception. But rule 3 outranks it, so such a clone gets memory of its
-  own for every page that isn't empty.
-- **Should a clone share a page whose twins have all gone?** That page isn't merged now, and the
-  scanner never found it without a twin, so by the ticket's letter it would be copied. We share it,
-  since it's as settled as a page that never had one. Otherwise a clone that outlived its source
-  would be costly to clone, however long the scanner ran.
+- **Does a clone add work to a pass by keeping a copy alive?** Say that a clone is made during a
+  pass, and its source's page is then written or removed. The copy stays in the tree, so a search
+  in that pass may compare a page with it, at the usual 64, and merge the two. We don't count that
+  against rule 15, since the search would have cost the same if the source had kept its page.
 
 ## Rules that must always hold
 1. A guest reads what it last wrote, what it started with where it never wrote, or zeros where it
@@ -23,7 +20,7 @@
 9. A call that fails changes nothing, even a write whose first pages would fit.
 10. A removed guest's id never names a guest again.
 11. A host never holds more pages than its limit, and never refuses a call that would fit.
-12. Writes and discards put off no other page's merge.
+12. Writes and discards put off no other page's merge by a pass. That counts passes, not steps.
 13. A clone starts with exactly its source's bytes, and neither sees what the other later writes or
     discards.
 14. Cloning changes nothing that another guest reads, and puts off no page's merge by a pass.
@@ -38,12 +35,11 @@
 - A page has stopped changing if it wasn't written from one visit to the next. Writing the same
   bytes is a change.
 - Pages are ordered by their checksum, and then by their bytes.
-- Permission is given for a whole guest, and refusing separates all of its pages at once.
+- Permission is given for a whole guest, and refusing separates all of its pages at once. A refusal
+  that fails changes nothing, so that guest's pages go on merging.
 - Tens of thousands of guests aren't expected, so `add_guest` looks through them all for a slot.
 - A step also ends when its pass does, so guests can run between any two visits to a page.
-- Leaving a slot costs the scanner 1, whether it's vacant or holds a guest that came during the pass.
-- A clone that's made during a pass keeps its source's copies in the tree, even if the source then
-  leaves them. A page that the pass visits can still merge with one, at the usual cost.
+- Leaving a slot costs the scanner 1, even if it's vacant or its guest came during the pass.
 - A new page counts as changed on its first visit, and so does one that was just separated.
 - A guest's pages can merge with each other, if it allows sharing.
 - Once a page stops changing, it's ready to merge within 18 whole passes. It takes 2 unless it was
@@ -67,7 +63,8 @@
 - A page is settled once it's merged or the scanner has found it no twin, until it's written,
   separated or discarded. A clone that allows sharing is merged at once with each settled page of
   its source, which counts as one merge and one saved page. Its other pages that aren't empty are
-  new pages, with memory of their own.
+  new pages, with memory of their own. A page whose twins have all gone is still settled. A clone
+  that refuses sharing gets its own memory for every page that isn't empty.
 - Cloning a missing guest is "no such guest". Otherwise it fails as adding a guest does.
 - The limit is zero or more pages really held, or none, as at first. Setting it, adding or cloning a
   guest, writing and refusing sharing are out of memory just when the pages held afterward would

@@ -34,7 +34,7 @@ fn main() {
 |-|-|
 | `add_guest(page_count, sharing, backing)` | Adds a guest whose memory is zeros. `sharing` is `:allowed` or `:refused`. `backing` is `:full`, the default, or `:empty`. |
 | `clone_guest(source, sharing)` | Adds a guest with the size and bytes of `source`, and with its own permission. |
-| `remove_guest(guest)` | Removes it and frees its memory. |
+| `remove_guest(guest)` | Removes it and frees its pages. Part of its bookkeeping stays, for later guests to use. |
 | `set_sharing(guest, sharing)` | Changes its permission. Refusing separates its pages at once. |
 | `read(guest, address, edit out)`, `write(guest, address, bytes)` | Read and write any range of its bytes. |
 | `discard(guest, address, size)` | Empties the pages wholly inside a range of bytes, and returns the pages of memory that it freed. |
@@ -140,10 +140,11 @@ fn main() {
 ```
 
 The limit doesn't count bookkeeping, so leave room for it. **Each guest page takes 72 bytes,** empty
-or not: an empty guest of 4 GiB measured 73 MiB, or a 56th of its size. The allocator adds about 70
-bytes to each page that's held. Under a limit, a write or a refusal also briefly takes about 40
-bytes for each shared copy that it touches. Freed pages are used again, but scattered ones may not
-go back to the operating system. To measure these on Linux, run
+or not: an empty guest of 4 GiB measured 73 MiB, or a 56th of its size. Removing a guest leaves
+about 44 of those bytes for later guests to use. The allocator adds about 70 bytes to each page
+that's held. Under a limit, a write or a refusal also briefly takes about 40 bytes for each shared
+copy that it touches. Freed pages are used again, but scattered ones may not go back to the
+operating system. To measure these on Linux, run
 `stet build bench/limit.stet -o tmp/limit && tmp/limit 4096 1024`, which writes 1024 MiB of a guest
 of 4096.
 
@@ -162,6 +163,10 @@ The budget is in units of work. Looking at a page costs 1, and a checksum, a wal
 a comparison of two pages cost 64 each. The default is 4096, and the least is 129. If checksums
 collide and a search runs out of budget, the next step carries on with it.
 
+**Where guests aren't trusted, use a budget of 2945 or more,** such as the default. With less, a
+guest can write pages whose checksums collide, and restart their search by writing to or discarding
+its other pages. That costs no other page a pass, but it can make the pass take many more steps.
+
 With twenty guests of 512 MiB on one server core, a checksum took about 0.7 µs, a search and merge
 1.8 µs, a look at a settled page 7 ns, and a step with the default budget 30 to 65 µs. To measure
 your own machine, run `stet build bench/main.stet -o tmp/bench && tmp/bench 64`, where 64 is the MiB
@@ -175,8 +180,8 @@ its bookkeeping, or about when a freed page goes back to the operating system.
 - **Every call on a Host ends, and none panics,** unless a total passes 2^56 merges or guests added.
   The machine's running out of memory isn't covered. A budget under 129, or a negative page count
   or limit, panics in your code, before the call, so check a number from outside with `Budget.of`,
-  `PageCount.of` or `Limit.of`, as in `PageCount.of(number) else { … }`. Each gives `none` for a bad
-  number. No number is large enough to panic (proved.stet), and a page count that's too large is
+  `PageCount.of` or `Limit.of`, as in `PageCount.of(number) else { … }`. Each gives `none` for a
+  bad number. No number is large enough to panic (proved.stet), and a page count that's too large is
   `:too_many_pages`.
 - **A Host never holds more pages than its limit, and never refuses a call that would fit.** If
   adding, cloning, writing or refusing is out of memory, the same call with no limit succeeds, and
@@ -201,7 +206,8 @@ its bookkeeping, or about when a freed page goes back to the operating system.
   whose guests allow sharing. If you only scan, with any budget, they merge by the end of the pass
   under way and 18 more (proved.stet).
 - **Other calls don't cost a page another pass,** unless they write to it, discard it, remove its
-  guest or withdraw that guest's permission. Only `scan` moves the scanner.
+  guest or withdraw that guest's permission. That counts passes, not steps. Only `scan` moves the
+  scanner.
 - **No call can keep a pass from ending.** Each step lowers a bound on the steps that are left in
   it, and no other call raises that bound. The pass visits no page of a guest that was added or
   cloned after its first step.
@@ -226,7 +232,8 @@ its bookkeeping, or about when a freed page goes back to the operating system.
 The claims are at the top of each function in pagemerge.stet, and the lemmas are in proofs/.
 
 ## What's only tested
-- That a pass takes exactly the same steps, whether or not guests are started during it.
+- That a pass takes exactly the same steps, whether or not guests are started during it. The test
+  leaves each clone's source alone, because of the open question in NOTES.md.
 - That adding, cloning or removing a guest, or changing its permission, doesn't restart a search
   that's under way, unless it frees a copy.
 - That a page which is written once merges on its second visit, or on its third if the write came

@@ -303,7 +303,7 @@ pub fn Host.clone_guest(edit self, source: GuestId, sharing: Sharing) -> GuestId
   GuestId { slot: @memory.clone_guest(slot, serial, sharing), serial }
 }
 
-// Removes a guest, and frees its memory.
+// Removes a guest, and frees its pages. Part of its bookkeeping stays, for later guests to use.
 pub fn Host.remove_guest(edit self, id: GuestId) fails Problem {
   claim succeeds == (old self).has_guest(id) and not @has_guest(id)
   claim if fails { identical(self, old self) } else { @is_dead(id) }

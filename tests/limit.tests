@@ -78,6 +78,17 @@ test "refusing sharing needs room for every page that it separates" {
   expect host.write(bo, 0, "x") fails :out_of_memory
 }
 
+test "a guest whose refusal was out of memory goes on merging" {
+  var host = Host.new()
+  ann = add_guest(edit host, "aab")
+  settle(edit host)
+  _ = add_guest(edit host, "b")
+  host.set_limit(3)
+  expect host.set_sharing(ann, :refused) fails :out_of_memory
+  settle(edit host)
+  expect picture(host, ann) == "AAB"
+}
+
 test "refusing needs no room for an empty page, or for the last user of each copy" {
   var host = Host.new()
   ann = add_guest(edit host, "xababcd")
