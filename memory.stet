@@ -331,6 +331,11 @@ pub fn Memory.write(edit self, slot: Size, number: Size, offset: Size, bytes: [u
   if @guests[slot].pages[number] is :empty { @empty_count -= 1 }
   if @guests[slot].pages[number].is_last_user(@copies) { @paused = none }
   @guests[slot].pages[number].write(edit @copies, offset, bytes)
+  prove every id: CopyId {
+    @copies.user_count(id) == 0 or @copies.contents(id) == (old @copies).contents(id)
+  }
+
+  proof all_are_counted(@guests, @copies)
 }
 
 // Writes and returns true if the page has its own bytes and the write fits in it, since no count
