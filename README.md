@@ -57,7 +57,8 @@ If a guest and all its clones have always refused sharing, their bytes change no
 others get. The number of pages that they hold still shows, in the totals and under a limit.
 
 A call that fails changes nothing, and fails with `:no_such_guest`, `:out_of_range`,
-`:too_many_pages` or `:out_of_memory`.
+`:too_many_pages` or `:out_of_memory`. A Host can have 2^32 - 1 pages (16 TiB), empty or not. If the
+machine runs out of memory before the limit is reached, that ends the program.
 
 Use an id only with the Host that gave it out. Another Host may take it for one of its own guests.
 
@@ -233,7 +234,7 @@ The claims are at the top of each function in pagemerge.stet, and the lemmas are
 
 ## What's only tested
 - That a pass takes exactly the same steps, whether or not guests are started during it. The test
-  leaves each clone's source alone, because of the open question in NOTES.md.
+  leaves each clone's source alone, since a clone may keep its source's copy alive.
 - That adding, cloning or removing a guest, or changing its permission, doesn't restart a search
   that's under way, unless it frees a copy.
 - That a page which is written once merges on its second visit, or on its third if the write came
