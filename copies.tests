@@ -12,12 +12,6 @@ fn Copies.add_new(edit self, last: u8, checksum: u64) -> CopyId {
   id
 }
 
-fn copies_with_room(size: u32) -> Copies {
-  var copies = Copies.new()
-  copies.grow_to(size)
-  copies
-}
-
 test "pages with one checksum are told apart by their bytes" {
   var copies = copies_with_room(15)
   ids = List.filled_by(15, last => copies.add_new(u8(last), 42))

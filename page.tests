@@ -1,8 +1,4 @@
-fn copies_with_room(size: u32) -> Copies {
-  var copies = Copies.new()
-  copies.grow_to(size)
-  copies
-}
+import ./copies { copies_with_room }
 
 test "a page settles on its second visit, and its twin then joins it" {
   var copies = copies_with_room(2), first = Page.zeros(), second = Page.zeros()

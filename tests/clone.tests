@@ -1,5 +1,7 @@
 import pagemerge { GuestId, Host, Stats, page_size }
-import ./helpers { add_guest, bytes_at, picture, run_passes, set_letter, settle }
+import ./helpers {
+  add_lettered_guest, all_bytes, bytes_at, numbered_image, picture, run_passes, set_letter, settle,
+}
 
 fn ones_twos_and_threes() -> List<u8> {
   List.filled_by(3 * page_size, at => u8(at / page_size + 1))
@@ -9,10 +11,6 @@ fn add_numbered_guest(edit host: Host) -> GuestId {
   guest = host.add_guest(3, :allowed)
   host.write(guest, 0, ones_twos_and_threes())
   guest
-}
-
-fn all_bytes(host: Host, guest: GuestId) -> List<u8> {
-  bytes_at(host, guest, 0, host.memory_size(guest))
 }
 
 test "a clone of a settled guest is merged with it at once, until it's written" {
@@ -106,11 +104,10 @@ test "a guest with no pages can be cloned under a limit of zero" {
 
 test "twenty guests start from one image, with room for just that image" {
   set_time_limit(120s)
-  var host = Host.new(), image = List.filled(1024 * page_size, u8(0))
-  for number in 0..1024 { image.store_le64(number * page_size, u64(number)) }
+  var host = Host.new()
   host.set_limit(1024)
   ann = host.add_guest(4096, :allowed, :empty)
-  host.write(ann, 0, image)
+  host.write(ann, 0, numbered_image())
   settle(edit host)
   for _ in 0..19 { _ = host.clone_guest(ann, :allowed) }
   expect host.stats()
@@ -120,7 +117,7 @@ test "twenty guests start from one image, with room for just that image" {
 
 test "a clone that refuses sharing needs memory for every page that isn't empty" {
   var host = Host.new()
-  ann = add_guest(edit host, "xaabc")
+  ann = add_lettered_guest(edit host, "xaabc")
   settle(edit host)
   expect host.discard(ann, 0, page_size) == 1
   set_letter(edit host, ann, 4, 'd')
@@ -136,7 +133,7 @@ test "a clone that refuses sharing needs memory for every page that isn't empty"
 
 test "a guest that refuses sharing shares nothing with its clone, which has its own permission" {
   var host = Host.new()
-  ann = add_guest(edit host, "aab")
+  ann = add_lettered_guest(edit host, "aab")
   settle(edit host)
   host.set_sharing(ann, :refused)
   bo = host.clone_guest(ann, :allowed)
@@ -147,7 +144,7 @@ test "a guest that refuses sharing shares nothing with its clone, which has its 
 
 test "a copied page is new, however close its source is to merging" {
   var host = Host.new()
-  ann = add_guest(edit host, "aa")
+  ann = add_lettered_guest(edit host, "aa")
   run_passes(edit host, 1)
   bo = host.clone_guest(ann, :allowed)
   run_passes(edit host, 1)
@@ -158,8 +155,8 @@ test "a copied page is new, however close its source is to merging" {
 
 test "a page whose twins have all gone is still shared with a clone" {
   var host = Host.new()
-  ann = add_guest(edit host, "a")
-  bo = add_guest(edit host, "a")
+  ann = add_lettered_guest(edit host, "a")
+  bo = add_lettered_guest(edit host, "a")
   settle(edit host)
   host.remove_guest(ann)
   host.set_limit(1)
@@ -169,8 +166,8 @@ test "a page whose twins have all gone is still shared with a clone" {
 
 test "a clone in a removed guest's slot doesn't bring its id back" {
   var host = Host.new()
-  gone = add_guest(edit host, "a")
-  bo = add_guest(edit host, "b")
+  gone = add_lettered_guest(edit host, "a")
+  bo = add_lettered_guest(edit host, "b")
   host.remove_guest(gone)
   cy = host.clone_guest(bo, :allowed)
   expect cy != gone and picture(host, cy) == "b"

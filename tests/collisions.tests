@@ -1,7 +1,7 @@
 // A guest can choose pages whose checksums collide, since the checksum is no secret.
 import pagemerge { GuestId, Host, Sharing, Step, min_budget, page_size }
 import xxh
-import ./helpers { add_guest, bytes_at, colliding_page, picture, run_passes }
+import ./helpers { add_lettered_guest, bytes_at, colliding_page, picture, run_passes }
 
 fn add_colliding_guest(edit host: Host, page_count: Size) -> GuestId {
   guest = host.add_guest(page_count, :allowed)
@@ -46,7 +46,7 @@ test "a change that keeps the checksum still delays the merge" {
 test "collisions can't break a small budget, or stop the scanner from reaching other guests" {
   var host = Host.new()
   _ = add_colliding_guest(edit host, 10)
-  bystander = add_guest(edit host, "aa")
+  bystander = add_lettered_guest(edit host, "aa")
   for _ in 0..100 { expect host.scan(min_budget).work <= min_budget }
   expect picture(host, bystander) == "AA"
 }
@@ -126,7 +126,7 @@ test "a search goes down a level in each of the smallest steps, while guests com
   _ = add_deepest_twin(edit host, 5)
   for _ in 0..4 {
     expect host.scan(min_budget) == Step { work: min_budget }
-    busy = add_guest(edit host, "ab")
+    busy = add_lettered_guest(edit host, "ab")
     expect host.discard(busy, 0, page_size) == 1
     host.set_sharing(busy, :refused)
     host.remove_guest(busy)
@@ -152,7 +152,7 @@ test "a pass begins with its first step, even one that moves past no page" {
   var host = Host.new()
   _ = add_deepest_twin(edit host, 5)
   expect host.scan(min_budget) == Step { work: min_budget }
-  _ = add_guest(edit host, "a")
+  _ = add_lettered_guest(edit host, "a")
   expect host.scan() is Step { pages: 13, changing: 0, finished_pass: true, .. }
 }
 

@@ -1,5 +1,5 @@
 import pagemerge { Host, Stats, page_size }
-import ./helpers { add_guest, bytes_at, picture, run_passes, settle }
+import ./helpers { add_lettered_guest, bytes_at, picture, run_passes, settle }
 
 test "a discard empties whole pages, and returns just those of memory that it freed" {
   var host = Host.new()
@@ -21,7 +21,7 @@ test "a discard empties whole pages, and returns just those of memory that it fr
 
 test "pages that are partly inside a discard keep their bytes, and merge as soon" {
   var host = Host.new()
-  guest = add_guest(edit host, "aa")
+  guest = add_lettered_guest(edit host, "aa")
   (address, size) =
     each((0, 0), (5, 9), (0, page_size - 1), (1, 2 * page_size - 2), (2 * page_size, 0))
   for expected in ["aa", "AA"] {
@@ -33,7 +33,7 @@ test "pages that are partly inside a discard keep their bytes, and merge as soon
 
 test "a discarded page's old bytes don't come back when it's written again" {
   var host = Host.new()
-  guest = add_guest(edit host, "aa", each(:allowed, :refused))
+  guest = add_lettered_guest(edit host, "aa", each(:allowed, :refused))
   run_passes(edit host, each(0..3))
   _ = host.discard(guest, 0, page_size)
   host.write(guest, 0, "x")
@@ -42,7 +42,7 @@ test "a discarded page's old bytes don't come back when it's written again" {
 
 test "a discard of a bad range or a missing guest is refused, and changes nothing" {
   var host = Host.new()
-  guest = add_guest(edit host, "ab")
+  guest = add_lettered_guest(edit host, "ab")
   (address, size) = each(
     (-1, page_size + 1),
     (page_size, -1),

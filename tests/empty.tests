@@ -1,10 +1,10 @@
 import pagemerge { Host, Stats, Step, max_pages, min_budget, page_size }
-import ./helpers { bytes_at, run_passes, settle }
+import ./helpers { all_bytes, run_passes, settle }
 
 test "reading, scanning, changing permission and writing no bytes leave a page empty" {
   var host = Host.new()
   guest = host.add_guest(3, each(:allowed, :refused), :empty)
-  expect bytes_at(host, guest, 0, 3 * page_size) == List.filled(3 * page_size, u8(0))
+  expect all_bytes(host, guest) == List.filled(3 * page_size, u8(0))
   settle(edit host)
   host.set_sharing(guest, each(:allowed, :refused))
   host.write(guest, 5, [])

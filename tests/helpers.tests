@@ -6,8 +6,19 @@ pub fn bytes_at(host: Host, guest: GuestId, address: Int, size: Size) -> List<u8
   out
 }
 
+pub fn all_bytes(host: Host, guest: GuestId) -> List<u8> {
+  bytes_at(host, guest, 0, host.memory_size(guest))
+}
+
+// Returns 1,024 pages that all differ, for guests to start from.
+pub fn numbered_image() -> List<u8> {
+  var image = List.filled(1024 * page_size, u8(0))
+  for number in 0..1024 { image.store_le64(number * page_size, u64(number)) }
+  image
+}
+
 // Adds a guest with a page for each letter. The pages are zeros, apart from that letter at the end.
-pub fn add_guest(edit host: Host, letters: Str, sharing: Sharing = :allowed) -> GuestId {
+pub fn add_lettered_guest(edit host: Host, letters: Str, sharing: Sharing = :allowed) -> GuestId {
   guest = host.add_guest(letters.size, sharing)
   for number, letter in letters.bytes { set_letter(edit host, guest, number, letter) }
   guest

@@ -1,5 +1,5 @@
 import pagemerge { Host, Stats, max_pages, page_size }
-import ./helpers { add_guest, bytes_at, picture, settle }
+import ./helpers { add_lettered_guest, all_bytes, bytes_at, numbered_image, picture, settle }
 
 test "a limit can be set, changed and removed, and merging makes room under it" {
   var host = Host.new()
@@ -20,7 +20,7 @@ test "a limit can be set, changed and removed, and merging makes room under it" 
 test "removing the limit changes no other total, and can be done twice" {
   var host = Host.new()
   host.set_limit(2)
-  _ = add_guest(edit host, each("", "aa"))
+  _ = add_lettered_guest(edit host, each("", "aa"))
   settle(edit host)
   expect host.add_guest(1000, :allowed) fails :out_of_memory
 
@@ -36,7 +36,7 @@ test "a write to empty pages is refused whole, unless all of them fit" {
   var host = Host.new()
   host.set_limit(2)
   guest = host.add_guest(1000, :refused, :empty)
-  expect bytes_at(host, guest, 0, 1000 * page_size).all(byte => byte == 0)
+  expect all_bytes(host, guest) == List.filled(1000 * page_size, u8(0))
   expect host.stats() is Stats { empty_pages: 1000, resident_pages: 0, .. }
   expect host.stats().saved_pages() == 0
   host.write(guest, 4095, "ab")
@@ -80,9 +80,9 @@ test "refusing sharing needs room for every page that it separates" {
 
 test "a guest whose refusal was out of memory goes on merging" {
   var host = Host.new()
-  ann = add_guest(edit host, "aab")
+  ann = add_lettered_guest(edit host, "aab")
   settle(edit host)
-  _ = add_guest(edit host, "b")
+  _ = add_lettered_guest(edit host, "b")
   host.set_limit(3)
   expect host.set_sharing(ann, :refused) fails :out_of_memory
   settle(edit host)
@@ -91,8 +91,8 @@ test "a guest whose refusal was out of memory goes on merging" {
 
 test "refusing needs no room for an empty page, or for the last user of each copy" {
   var host = Host.new()
-  ann = add_guest(edit host, "xababcd")
-  _ = add_guest(edit host, "c")
+  ann = add_lettered_guest(edit host, "xababcd")
+  _ = add_lettered_guest(edit host, "c")
   settle(edit host)
   expect host.discard(ann, 0, page_size) == 1
   host.set_limit(6)
@@ -137,13 +137,12 @@ test "a limit of zero allows an empty guest, and the other failures come first" 
 test "a limit can be as large as any number" {
   var host = Host.new()
   host.set_limit(Int.max_value())
-  expect add_guest(edit host, "a") succeeds
+  expect add_lettered_guest(edit host, "a") succeeds
 }
 
 test "twenty guests with one image run in a fortieth of their size" {
   set_time_limit(120s)
-  var host = Host.new(), image = List.filled(1024 * page_size, u8(0))
-  for number in 0..1024 { image.store_le64(number * page_size, u64(number)) }
+  var host = Host.new(), image = numbered_image()
   host.set_limit(2048)
   for _ in 0..20 {
     guest = host.add_guest(4096, :allowed, :empty)

@@ -1,11 +1,11 @@
 import pagemerge { Host, PageCount, max_pages, page_size }
-import ./helpers { bytes_at }
+import ./helpers { all_bytes, bytes_at }
 
 test "a new guest's memory is all zeros" {
   var host = Host.new()
   guest = host.add_guest(2, :allowed)
   expect host.memory_size(guest) == 2 * page_size
-  expect bytes_at(host, guest, 0, 2 * page_size) == List.filled(2 * page_size, u8(0))
+  expect all_bytes(host, guest) == List.filled(2 * page_size, u8(0))
 }
 
 test "a write can cross pages, and changes nothing around it" {
@@ -18,7 +18,7 @@ test "a write can cross pages, and changes nothing around it" {
 
   var expected = List.filled(4 * page_size, u8(0))
   expected[address..address + size].copy_from(bytes)
-  expect bytes_at(host, guest, 0, 4 * page_size) == expected
+  expect all_bytes(host, guest) == expected
   expect bytes_at(host, guest, address, size) == bytes
 }
 
@@ -28,7 +28,7 @@ test "a range that leaves the guest's memory is refused, and nothing is written"
   address = each(Int.min_value(), -1, page_size - 1, page_size, Int.max_value())
   expect host.write(guest, address, [1, 2]) fails :out_of_range
   expect bytes_at(host, guest, address, 2) fails :out_of_range
-  expect bytes_at(host, guest, 0, page_size).all(byte => byte == 0)
+  expect all_bytes(host, guest) == List.filled(page_size, u8(0))
 }
 
 test "a read that's refused leaves its buffer alone" {

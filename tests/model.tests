@@ -2,7 +2,7 @@
 // A second Host repeats each call, under the tightest limit that it should fit in.
 import pagemerge { Backing, GuestId, Host, Problem, Sharing, default_budget, min_budget, page_size }
 import random
-import ./helpers { bytes_at, colliding_page, run_passes }
+import ./helpers { all_bytes, colliding_page }
 
 const guest_count = 3
 const pages_each = 3
@@ -118,8 +118,8 @@ fn World.repeat(edit self, call: fn(edit Host) fails Problem) {
     expect @tight.stats() == before
     for guest in @guests {
       // A guest that's being restarted has gone.
-      size = @tight.memory_size(guest.id) catch :no_such_guest { continue }
-      expect bytes_at(@tight, guest.id, 0, size) == guest.memory
+      bytes = all_bytes(@tight, guest.id) catch :no_such_guest { continue }
+      expect bytes == guest.memory
     }
 
     @refusals += 1
@@ -254,8 +254,8 @@ fn duplicates(pages: [[u8]]) -> Int {
 fn World.check(self) {
   merged = @merged_pages()
   for guest in @guests {
-    expect bytes_at(@host, guest.id, 0, guest.memory.size) == guest.memory
-    expect bytes_at(@tight, guest.id, 0, guest.memory.size) == guest.memory
+    expect all_bytes(@host, guest.id) == guest.memory
+    expect all_bytes(@tight, guest.id) == guest.memory
     for number in 0..pages_each {
       if not @host.is_merged(guest.id, number * page_size) { continue }
       expect guest.sharing is :allowed and guest.ages[number] is :old_enough

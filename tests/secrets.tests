@@ -1,7 +1,7 @@
 // What one guest can learn of another's bytes, from the answers that it gets.
 import pagemerge { GuestId, Host, Problem, Sharing, Stats, Step, min_budget, page_size }
 import random
-import ./helpers { bytes_at, colliding_page, run_passes, settle }
+import ./helpers { all_bytes, colliding_page, run_passes, settle }
 
 // Adds a guest that holds a pin, and one with a guess at it in each of two pages.
 fn add_holder_and_guesser(edit host: Host, pin: Str, sharing: Sharing) -> (GuestId, GuestId) {
@@ -120,9 +120,8 @@ fn expect_same_answers(actions: [Action], secret: Content) {
     other_answer = b.act(action) catch problem { "{problem}" }
     expect answer == other_answer and a.host.stats() == b.host.stats() and a.guests == b.guests
     for guest in a.guests[2..] {
-      size = pages_each * page_size
-      expect bytes_at(a.host, guest, 0, size) == bytes_at(b.host, guest, 0, size)
-      for address in 0..size by page_size {
+      expect all_bytes(a.host, guest) == all_bytes(b.host, guest)
+      for address in 0..pages_each * page_size by page_size {
         expect a.host.is_merged(guest, address) == b.host.is_merged(guest, address)
       }
     }

@@ -1,10 +1,10 @@
 import pagemerge { Host, Stats, min_budget }
-import ./helpers { add_guest, picture, run_passes, set_letter }
+import ./helpers { add_lettered_guest, picture, run_passes, set_letter }
 
 test "refusing separates a guest's pages at once, and keeps them apart" {
   var host = Host.new()
-  ann = add_guest(edit host, "aabc")
-  bo = add_guest(edit host, "bbc")
+  ann = add_lettered_guest(edit host, "aabc")
+  bo = add_lettered_guest(edit host, "bbc")
   run_passes(edit host, 2)
   host.set_sharing(ann, :refused)
   run_passes(edit host, each(0, 5))
@@ -15,8 +15,8 @@ test "refusing separates a guest's pages at once, and keeps them apart" {
 
 test "a page that was waiting for a twin is withdrawn too" {
   var host = Host.new()
-  ann = add_guest(edit host, "a")
-  bo = add_guest(edit host, "a")
+  ann = add_lettered_guest(edit host, "a")
+  bo = add_lettered_guest(edit host, "a")
   run_passes(edit host, 1)
   expect host.scan(min_budget).pages == 1
   host.set_sharing(ann, :refused)
@@ -26,7 +26,7 @@ test "a page that was waiting for a twin is withdrawn too" {
 
 test "a write while sharing was refused is remembered once it's allowed" {
   var host = Host.new()
-  guest = add_guest(edit host, "ab")
+  guest = add_lettered_guest(edit host, "ab")
   run_passes(edit host, 1)
   host.set_sharing(guest, :refused)
   set_letter(edit host, guest, 1, 'a')
@@ -39,7 +39,7 @@ test "a write while sharing was refused is remembered once it's allowed" {
 
 test "a removed guest's sharing can't be set" {
   var host = Host.new()
-  gone = add_guest(edit host, "a")
+  gone = add_lettered_guest(edit host, "a")
   host.remove_guest(gone)
   expect host.set_sharing(gone, each(:allowed, :refused)) fails :no_such_guest
 }

@@ -1,10 +1,10 @@
 import pagemerge { Host, Stats, page_size }
-import ./helpers { add_guest, run_passes, set_letter }
+import ./helpers { add_lettered_guest, run_passes, set_letter }
 
 test "each merge saves a page" {
   var host = Host.new()
-  _ = add_guest(edit host, "aab")
-  _ = add_guest(edit host, "abc")
+  _ = add_lettered_guest(edit host, "aab")
+  _ = add_lettered_guest(edit host, "abc")
   expect host.stats().saved_bytes() == 0
   run_passes(edit host, 2)
   expect host.stats()
@@ -14,7 +14,7 @@ test "each merge saves a page" {
 
 test "a write undoes a merge only if the page still had a twin" {
   var host = Host.new()
-  guest = add_guest(edit host, "aaa")
+  guest = add_lettered_guest(edit host, "aaa")
   run_passes(edit host, 2)
   for (number, undone) in [(0, 1), (0, 1), (1, 2), (2, 2)] {
     set_letter(edit host, guest, number, 'a')
@@ -24,7 +24,7 @@ test "a write undoes a merge only if the page still had a twin" {
 
 test "one write can undo several merges" {
   var host = Host.new()
-  guest = add_guest(edit host, "abab")
+  guest = add_lettered_guest(edit host, "abab")
   run_passes(edit host, 2)
   host.write(guest, page_size - 1, [1, 2])
   expect host.stats().merges_undone == 2
@@ -32,8 +32,8 @@ test "one write can undo several merges" {
 
 test "a removed guest's merges are dropped, and don't count as undone" {
   var host = Host.new()
-  ann = add_guest(edit host, "aabc")
-  _ = add_guest(edit host, "bb")
+  ann = add_lettered_guest(edit host, "aabc")
+  _ = add_lettered_guest(edit host, "bb")
   run_passes(edit host, 2)
   host.remove_guest(ann)
   expect host.stats()
