@@ -50,12 +50,7 @@ type World {
 }
 
 fn World.start_guest(edit self, sharing: Sharing, backing: Backing) -> Plain {
-  id = @host.add_guest(pages_each, sharing, backing)
-  @repeat(host => {
-    added = host.add_guest(pages_each, sharing, backing)
-    expect added == id
-  })
-
+  id = @call_both(host => host.add_guest(pages_each, sharing, backing))
   Plain {
     id,
     sharing,
@@ -69,11 +64,7 @@ fn World.start_guest(edit self, sharing: Sharing, backing: Backing) -> Plain {
 fn World.start_clone(edit self, source: Plain, sharing: Sharing) -> Plain {
   held_before = @host.stats().resident_pages
   was_merged = List.filled_by(pages_each, number => @host.is_merged(source.id, number * page_size))
-  id = @host.clone_guest(source.id, sharing)
-  @repeat(host => {
-    added = host.clone_guest(source.id, sharing)
-    expect added == id
-  })
+  id = @call_both(host => host.clone_guest(source.id, sharing))
 
   var ages = copy source.ages
   for number, edit age in ages {
@@ -93,8 +84,7 @@ fn World.start_clone(edit self, source: Plain, sharing: Sharing) -> Plain {
 
 fn World.remove_guest(edit self, who: Who) {
   id = @guests[who].id
-  @host.remove_guest(id)
-  @repeat(host => host.remove_guest(id))
+  @call_both(host => host.remove_guest(id))
 }
 
 fn World.new() -> World {
@@ -107,8 +97,10 @@ fn World.new() -> World {
   world
 }
 
-// The Host with no limit has just made this call, and so shows how many pages it really takes.
-fn World.repeat(edit self, call: fn(edit Host) fails Problem) {
+// Makes a call on both Hosts, and returns the answer that they agree on. The one with no limit goes
+// first, and so shows how many pages the call really takes.
+fn World.call_both<T: Equal + Owned>(edit self, call: fn(edit Host) -> T fails Problem) -> T {
+  answer = call(edit @host)
   held = @tight.stats().resident_pages
   needed = @host.stats().resident_pages
   if needed > held {
@@ -126,8 +118,10 @@ fn World.repeat(edit self, call: fn(edit Host) fails Problem) {
   }
 
   @tight.set_limit(max(held, needed))
-  call(edit @tight)
+  tight_answer = call(edit @tight)
+  expect tight_answer == answer
   expect pagemerge.Stats { ..@tight.stats(), limit: none } == @host.stats()
+  answer
 }
 
 fn Plain.page(self, number: Int) -> [u8] { @memory.chunk(number, page_size) }
@@ -147,8 +141,7 @@ fn World.act(edit self, action: Action) {
     :finish_pass => while not @scan(default_budget) {}
     :set_sharing(who, sharing) => {
       id = @guests[who].id
-      @host.set_sharing(id, sharing)
-      @repeat(host => host.set_sharing(id, sharing))
+      @call_both(host => host.set_sharing(id, sharing))
       @guests[who].sharing = sharing
     }
     :restart(who, sharing, backing) => {
@@ -169,8 +162,7 @@ fn World.act(edit self, action: Action) {
 fn World.write(edit self, who: Who, address: Int, bytes: [u8]) {
   saved_before = @saved_pages()
   id = @guests[who].id
-  @host.write(id, address, bytes)
-  @repeat(host => host.write(id, address, bytes))
+  @call_both(host => host.write(id, address, bytes))
   if bytes.is_empty() { return }
 
   edit guest = @guests[who]
@@ -185,8 +177,7 @@ fn World.write(edit self, who: Who, address: Int, bytes: [u8]) {
 fn World.discard(edit self, who: Who, start: Int, end: Int) {
   held_before = @held_pages()
   id = @guests[who].id
-  freed = @host.discard(id, start, end - start)
-  @repeat(host => { expect host.discard(id, start, end - start) == freed })
+  freed = @call_both(host => host.discard(id, start, end - start))
 
   edit guest = @guests[who]
   for number in 0..pages_each {
@@ -202,8 +193,7 @@ fn World.discard(edit self, who: Who, start: Int, end: Int) {
 // Returns whether the step finished a pass.
 fn World.scan(edit self, budget: Int) -> Bool {
   saved_before = @saved_pages()
-  step = @host.scan(budget)
-  @repeat(host => { expect host.scan(budget) == step })
+  step = @call_both(host => host.scan(budget))
   expect step.work <= budget and step.merged == @saved_pages() - saved_before
   @merges += step.merged
   in_pass = @in_pass.take() else @guests.map(guest => guest.id)
