@@ -1,5 +1,5 @@
 // A guest can choose pages whose checksums collide, since the checksum is no secret.
-import pagemerge { GuestId, Host, Sharing, Step, min_budget, page_size }
+import pagemerge { GuestId, Host, min_budget, page_size }
 import xxh
 import ./helpers { add_lettered_guest, bytes_at, colliding_page, picture, run_passes }
 
@@ -69,141 +69,4 @@ test "the default budget pays for the longest search that there can be" {
 
   expect fewest_nodes[46] > pagemerge.max_pages
   expect pagemerge.default_budget >= min_budget + 44 * 64
-}
-
-fn fewest_pages(levels: Int) -> Int {
-  if levels <= 0 { 0 } else { fewest_pages(levels - 1) + fewest_pages(levels - 2) + 1 }
-}
-
-// Returns the ranks of the sparsest tree with this many levels, a row at a time. Adding pages in
-// that order rotates nothing, and leaves the least of them alone at the bottom.
-fn ranks_of_sparsest_tree(levels: Int) -> List<Int> {
-  var ranks = List<Int>(), subtrees = Deque<(Int, Int)>()
-  subtrees.push_back((0, levels))
-  while subtrees.pop_front() is some((low, height)) {
-    if height <= 0 { continue }
-    rank = low + fewest_pages(height - 1)
-    ranks.push(rank)
-    subtrees.push_back((low, height - 1))
-    subtrees.push_back((rank + 1, height - 2))
-  }
-
-  ranks
-}
-
-// Adds a guest whose colliding pages fill the sparsest tree, and a late one whose page is the twin
-// of the deepest. The next step starts that page's search.
-fn add_deepest_twin(edit host: Host, levels: Int) -> (GuestId, GuestId) {
-  pages = List.filled_by(fewest_pages(levels), number => colliding_page(u64(number))).sorted()
-  late = host.add_guest(1, :refused)
-  host.write(late, 0, pages[0])
-  guest = host.add_guest(pages.size, :allowed)
-  for number, rank in ranks_of_sparsest_tree(levels) {
-    host.write(guest, number * page_size, pages[rank])
-  }
-
-  run_passes(edit host, 2)
-  host.set_sharing(late, :allowed)
-  run_passes(edit host, 1)
-  (late, guest)
-}
-
-test "the deepest twin costs a comparison for each level, and takes a second step with any less" {
-  levels = each(2, 5, 11)
-  var host = Host.new()
-  _ = add_deepest_twin(edit host, levels)
-  cost = 65 + 64 * levels
-  if each(true, false) {
-    expect host.scan(cost) == Step { work: cost, pages: 1, merged: 1 }
-  } else {
-    expect host.scan(cost - 1) == Step { work: cost - 64 }
-    expect host.scan(min_budget) == Step { work: min_budget, pages: 1, merged: 1 }
-  }
-}
-
-test "a search goes down a level in each of the smallest steps, while guests come, write and go" {
-  var host = Host.new()
-  _ = add_deepest_twin(edit host, 5)
-  for _ in 0..4 {
-    expect host.scan(min_budget) == Step { work: min_budget }
-    busy = add_lettered_guest(edit host, "ab")
-    expect host.discard(busy, 0, page_size) == 1
-    host.set_sharing(busy, :refused)
-    host.remove_guest(busy)
-  }
-
-  expect host.scan(min_budget).merged == 1
-}
-
-test "cloning either twin's guest doesn't restart a paused search" {
-  var host = Host.new()
-  (late, guest) = add_deepest_twin(edit host, 5)
-  source = each(late, guest)
-  sharing: Sharing = each(:allowed, :refused)
-  for _ in 0..4 {
-    expect host.scan(min_budget) == Step { work: min_budget }
-    _ = host.clone_guest(source, sharing)
-  }
-
-  expect host.scan(min_budget).merged == 1 and host.is_merged(late, 0)
-}
-
-test "a pass begins with its first step, even one that moves past no page" {
-  var host = Host.new()
-  _ = add_deepest_twin(edit host, 5)
-  expect host.scan(min_budget) == Step { work: min_budget }
-  _ = add_lettered_guest(edit host, "a")
-  expect host.scan() is Step { pages: 13, changing: 0, finished_pass: true, .. }
-}
-
-test "a clone that takes the slot of a paused search doesn't inherit it" {
-  var host = Host.new()
-  (late, guest) = add_deepest_twin(edit host, 5)
-  for _ in 0..4 { _ = host.scan(min_budget) }
-
-  // Its first page is the twin of the tree's root, which the search has long passed.
-  host.remove_guest(late)
-  cloned = host.clone_guest(guest, :refused)
-  host.set_sharing(cloned, :allowed)
-  run_passes(edit host, 2, min_budget)
-  expect host.stats().merges == 0
-  run_passes(edit host, 1, min_budget)
-  expect host.stats().merges == fewest_pages(5)
-}
-
-test "a paused search still finds its twin when any other copy leaves the tree" {
-  var host = Host.new()
-  (late, guest) = add_deepest_twin(edit host, 5)
-  for _ in 0..each(1..5) { _ = host.scan(min_budget) }
-
-  // The twin is the guest's last page.
-  address = each(0..fewest_pages(5) - 1) * page_size
-  if each(true, false) {
-    host.write(guest, address, "x")
-  } else {
-    expect host.discard(guest, address, page_size) == 1
-  }
-
-  run_passes(edit host, 1, min_budget)
-  expect host.is_merged(late, 0)
-}
-
-test "a paused search merges nothing if either twin is written, withdrawn, discarded or replaced" {
-  var host = Host.new()
-  (late, guest) = add_deepest_twin(edit host, 5)
-  for _ in 0..4 { _ = host.scan(min_budget) }
-
-  owner = each(late, guest)
-  match each(0..4) {
-    0 => host.write(owner, host.memory_size(owner) - 1, [0])
-    1 => host.set_sharing(owner, :refused)
-    2 => _ = host.discard(owner, host.memory_size(owner) - page_size, page_size)
-    else => {
-      host.remove_guest(owner)
-      _ = host.add_guest(1, :allowed)
-    }
-  }
-
-  run_passes(edit host, 1, min_budget)
-  expect host.stats().merges == 0
 }

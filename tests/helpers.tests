@@ -1,3 +1,4 @@
+// What the tests in this folder share. They all use the package as an importer would.
 import pagemerge { Budget, GuestId, Host, Sharing, default_budget, page_size }
 
 pub fn bytes_at(host: Host, guest: GuestId, address: Int, size: Size) -> List<u8> {
@@ -63,4 +64,42 @@ const inverse_of_prime_2: u64 = 0x0ba7_9078_168d_4baf
 
 fn first_lane_after(word: u64) -> u64 {
   (prime_1 +% prime_2 +% word *% prime_2).rotate_left(31) *% prime_1
+}
+
+// The fewest pages that can make a balanced tree with this many levels.
+pub fn fewest_pages(levels: Int) -> Int {
+  if levels <= 0 { 0 } else { fewest_pages(levels - 1) + fewest_pages(levels - 2) + 1 }
+}
+
+// Returns the ranks of the sparsest tree with this many levels, a row at a time. Adding pages in
+// that order rotates nothing, and leaves the least of them alone at the bottom.
+fn ranks_of_sparsest_tree(levels: Int) -> List<Int> {
+  var ranks = List<Int>(), subtrees = Deque<(Int, Int)>()
+  subtrees.push_back((0, levels))
+  while subtrees.pop_front() is some((low, height)) {
+    if height <= 0 { continue }
+    rank = low + fewest_pages(height - 1)
+    ranks.push(rank)
+    subtrees.push_back((low, height - 1))
+    subtrees.push_back((rank + 1, height - 2))
+  }
+
+  ranks
+}
+
+// Adds a guest whose colliding pages fill the sparsest tree, and a late one whose page is the twin
+// of the deepest. The next step starts that page's search.
+pub fn add_deepest_twin(edit host: Host, levels: Int) -> (GuestId, GuestId) {
+  pages = List.filled_by(fewest_pages(levels), number => colliding_page(u64(number))).sorted()
+  late = host.add_guest(1, :refused)
+  host.write(late, 0, pages[0])
+  guest = host.add_guest(pages.size, :allowed)
+  for number, rank in ranks_of_sparsest_tree(levels) {
+    host.write(guest, number * page_size, pages[rank])
+  }
+
+  run_passes(edit host, 2)
+  host.set_sharing(late, :allowed)
+  run_passes(edit host, 1)
+  (late, guest)
 }

@@ -1,6 +1,6 @@
 // A pass covers the guests that are there at its first step, and no others.
 import pagemerge { Backing, GuestId, Host, Sharing, Step, min_budget, page_size }
-import ./helpers { colliding_page, run_passes }
+import ./helpers { add_deepest_twin, add_lettered_guest, colliding_page, run_passes }
 
 test "a pass ends, and twins merge, though a large guest is cloned before every step" {
   var host = Host.new()
@@ -40,6 +40,14 @@ test "guests with no pages add no work to the pass that they're added in" {
   }
 
   expect host.scan(min_budget) == Step { work: 98, pages: 97, finished_pass: true }
+}
+
+test "a pass begins with its first step, even one that moves past no page" {
+  var host = Host.new()
+  _ = add_deepest_twin(edit host, 5)
+  expect host.scan(min_budget) == Step { work: min_budget }
+  _ = add_lettered_guest(edit host, "a")
+  expect host.scan() is Step { pages: 13, changing: 0, finished_pass: true, .. }
 }
 
 const guest_count = 6
