@@ -62,6 +62,30 @@ test "a write to all the users of a copy needs no new page for the last of them"
   expect host.stats() is Stats { resident_pages: 3, merges_undone: 2, .. }
 }
 
+test "a write across its own, a merged and an empty page is refused whole, unless all fit" {
+  var host = Host.new()
+  ann = host.add_guest(4, :allowed, :empty)
+  for address in [4096, 12_288] { host.write(ann, address, "x") }
+  settle(edit host)
+  host.write(ann, 0, "y")
+  for number in 0..4 {
+    expect host.is_merged(ann, number * page_size) == (number is 1 | 3)
+  }
+
+  expect host.stats() is Stats { resident_pages: 2, empty_pages: 1, .. }
+
+  ones = List.filled(4098, u8(1))
+  host.set_limit(3)
+  expect host.write(ann, 4095, ones) fails :out_of_memory
+  expect bytes_at(host, ann, 4095, 2) == [0, 'x']
+
+  host.set_limit(4)
+  host.write(ann, 4095, ones)
+  expect host.stats() is Stats { resident_pages: 4, empty_pages: 0, merges_undone: 1, .. }
+  for number in 0..4 { expect not host.is_merged(ann, number * page_size) }
+  expect bytes_at(host, ann, 4095, 4098) == ones and bytes_at(host, ann, 12_288, 1) == ['x']
+}
+
 test "refusing sharing needs room for every page that it separates" {
   var host = Host.new()
   ann = host.add_guest(2, :allowed)

@@ -38,6 +38,22 @@ test "a read that's refused leaves its buffer alone" {
   expect out == [7, 7]
 }
 
+test "even a call about no bytes needs a guest, and an address that's inside it or at its end" {
+  var host = Host.new()
+  ann = host.add_guest(1, :allowed)
+  expect not host.is_merged(ann, 4095)
+  for address in [-1, 4096] { expect host.is_merged(ann, address) fails :out_of_range }
+  expect bytes_at(host, ann, 4096, 0) succeeds
+  expect bytes_at(host, ann, 4097, 0) fails :out_of_range
+  expect host.write(ann, 4097, []) fails :out_of_range
+
+  host.remove_guest(ann)
+  expect host.memory_size(ann) fails :no_such_guest
+  expect host.is_merged(ann, -1) fails :no_such_guest
+  expect bytes_at(host, ann, 0, 0) fails :no_such_guest
+  expect host.write(ann, 0, []) fails :no_such_guest
+}
+
 test "a removed guest's id doesn't reach the guest that takes its place" {
   var host = Host.new()
   gone = host.add_guest(1, :allowed)

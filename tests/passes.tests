@@ -1,6 +1,6 @@
 // A pass covers the guests that are there at its first step, and no others.
 import pagemerge { Backing, GuestId, Host, Sharing, Step, min_budget, page_size }
-import ./helpers { add_deepest_twin, add_lettered_guest, colliding_page, run_passes }
+import ./helpers { add_deepest_twin, add_lettered_guest, colliding_page, run_passes, settle }
 
 test "a pass ends, and twins merge, though a large guest is cloned before every step" {
   var host = Host.new()
@@ -48,6 +48,53 @@ test "a pass begins with its first step, even one that moves past no page" {
   expect host.scan(min_budget) == Step { work: min_budget }
   _ = add_lettered_guest(edit host, "a")
   expect host.scan() is Step { pages: 13, changing: 0, finished_pass: true, .. }
+}
+
+test "a clone can keep a copy alive, and a search that meets it does the usual work" {
+  var host = Host.new()
+  _ = host.add_guest(200, :allowed, :empty)
+  bo = host.add_guest(1, :allowed, :empty)
+  cy = host.add_guest(1, :allowed, :empty)
+  host.write(bo, 0, "x")
+  settle(edit host)
+  host.write(cy, 0, "x")
+  run_passes(edit host, 1)
+  _ = host.scan(129)
+
+  is_cloned = each(true, false)
+  if is_cloned { _ = host.clone_guest(bo, :allowed) }
+  host.remove_guest(bo)
+  (work, merged) = if is_cloned { (203, 1) } else { (139, 0) }
+  expect host.scan() == Step { work, pages: 72, merged, finished_pass: true }
+  expect host.is_merged(cy, 0) == is_cloned
+}
+
+test "a guest that allows sharing before the pass reaches it is visited in that pass" {
+  var host = Host.new()
+  _ = host.add_guest(200, :allowed, :empty)
+  bo = host.add_guest(2, :refused)
+  _ = host.scan(129)
+  host.set_sharing(bo, :allowed)
+  expect host.scan() == Step { work: 203, pages: 73, changing: 2, finished_pass: true }
+  expect host.scan() == Step { work: 396, pages: 202, merged: 1, finished_pass: true }
+}
+
+test "a pass leaves a guest that refuses sharing partway through its pages" {
+  var host = Host.new()
+  ann = host.add_guest(200, :allowed, :empty)
+  _ = host.add_guest(2, :allowed)
+  _ = host.scan(129)
+  host.set_sharing(ann, :refused)
+  expect host.scan() == Step { work: 132, pages: 2, changing: 2, finished_pass: true }
+}
+
+test "a pass pays for each removed guest's slot, and a new guest takes one of those" {
+  var host = Host.new()
+  guests = List.filled_by(3, _ => host.add_guest(5, :allowed))
+  for guest in guests { host.remove_guest(guest) }
+  expect host.scan() == Step { work: 3, finished_pass: true }
+  _ = host.add_guest(0, :allowed)
+  expect host.scan() == Step { work: 3, finished_pass: true }
 }
 
 const guest_count = 6

@@ -1,5 +1,5 @@
-import pagemerge { Host, Stats, min_budget }
-import ./helpers { add_lettered_guest, picture, run_passes, set_letter }
+import pagemerge { Host, Stats, Step, min_budget, page_size }
+import ./helpers { add_lettered_guest, picture, run_passes, set_letter, settle }
 
 test "refusing separates a guest's pages at once, and keeps them apart" {
   var host = Host.new()
@@ -35,6 +35,19 @@ test "a write while sharing was refused is remembered once it's allowed" {
   expect picture(host, guest) == "aa"
   run_passes(edit host, 2)
   expect picture(host, guest) == "AA"
+}
+
+test "pages that a refusal separated are seen as changed before they merge again" {
+  var host = Host.new()
+  ann = host.add_guest(2, :allowed)
+  settle(edit host)
+  host.set_sharing(ann, :refused)
+  host.set_sharing(ann, :allowed)
+  expect host.scan() == Step { work: 131, pages: 2, changing: 2, finished_pass: true }
+  expect not host.is_merged(ann, 0) and not host.is_merged(ann, page_size)
+  expect host.scan() == Step { work: 195, pages: 2, merged: 1, finished_pass: true }
+  expect host.stats()
+    == Stats { guest_pages: 2, resident_pages: 1, merges: 2, merges_undone: 0, merges_dropped: 1 }
 }
 
 test "a removed guest's sharing can't be set" {
