@@ -6,7 +6,10 @@ part proofs/memory
 
 import ./copies { Copies, CopyId, page_size }
 import ./counter
-import ./page { Page, Visit }
+import ./page {
+  Page, Visit, count_merges_ended, has_true_checksums, look_work, max_search_work, merges_ended,
+  page_work, page_work_calls, search_work, users_in,
+}
 import ./tree { Spot }
 
 // Whether a guest's owner lets its pages be merged, with each other or with those of other guests.
@@ -37,7 +40,7 @@ pub type Memory {
   claim every id: CopyId { @copies.user_count(id) == pages_pointing_at(@guests, id) }
   // A guest that refuses sharing holds all of its own bytes.
   claim every guest in @guests {
-    guest.sharing is :allowed or every held in guest.pages { held is not :settled(_) }
+    guest.sharing is :allowed or every page in guest.pages { page is not :settled(_) }
   }
   // Every page belongs to a guest that's still there.
   claim every guest in @guests { guest.serial is not none or guest.pages.is_empty() }
@@ -47,9 +50,9 @@ pub type Memory {
   claim @page_count - @empty_count - (@merges - @merges_undone - @merges_dropped)
     == own_pages(@guests) + @copies.count
   // No checksum that a search relies on is out of date.
-  claim page.has_true_checksums(@copies)
+  claim has_true_checksums(@copies)
   claim every guest in @guests {
-    every held in guest.pages { held.has_true_checksum() }
+    every page in guest.pages { page.has_true_checksum() }
   }
   // There's room for each page to become a copy.
   claim own_pages(@guests) + @copies.total_users() + @empty_count == @page_count <= @copies.room()
@@ -117,7 +120,7 @@ pub fn Memory.clone_guest(edit self, source: Size, serial: Size, sharing: Sharin
   claim every number in 0..size { @is_clone_of(old self, source, result, number) }
   claim result == old @guests.size or (old @guests)[result].serial is none
   claim @keeps_other_guests(old self, result)
-  claim @held_pages() == (old self).held_pages() + (old self).cost_of_cloning(source, sharing, size)
+  claim @held_pages() == (old self).held_pages() + (old self).pages_to_clone(source, sharing, size)
   claim @has_merged(old self, (old self).merges_by_cloning(source, sharing, size))
   claim every number in 0..size {
     if is_joined((old @guests)[source].pages[number], sharing) {
@@ -136,7 +139,7 @@ pub fn Memory.clone_guest(edit self, source: Size, serial: Size, sharing: Sharin
     invariant @keeps_pages_outside(added, slot, 0, number)
     invariant every done in 0..number { @is_clone_of(old self, source, slot, done) }
     invariant @held_pages()
-      == (old self).held_pages() + (old self).cost_of_cloning(source, sharing, number)
+      == (old self).held_pages() + (old self).pages_to_clone(source, sharing, number)
     invariant @has_merged(old self, (old self).merges_by_cloning(source, sharing, number))
 
     @clone_page(source, slot, number)
@@ -157,7 +160,7 @@ fn Memory.clone_page(edit self, source: Size, slot: Size, number: Size) {
   claim never panics except [counter.is_full]
   claim terminates
 
-  prove @guests[slot].pages.count(held => held is :empty) > 0
+  prove @guests[slot].pages.count(page => page is :empty) > 0
   prove @empty_count > 0
   cloned = @guests[source].pages[number].clone(edit @copies, @guests[slot].sharing is :allowed)
   if cloned is not :empty { @empty_count -= 1 }
@@ -243,7 +246,7 @@ pub fn Memory.set_sharing(edit self, slot: Size, sharing: Sharing) {
   claim @guests.size == old @guests.size and @keeps_other_guests(old self, slot)
   claim @guests[slot].sharing == sharing and @keeps_guest_memory(old self, slot)
   claim @counts_losses_as_dropped(old self)
-  claim @held_pages() == (old self).held_pages() + (old self).cost_of_sharing(slot, sharing)
+  claim @held_pages() == (old self).held_pages() + (old self).pages_to_set_sharing(slot, sharing)
   claim if sharing is :allowed {
     @saved_pages() == (old self).saved_pages() and @keeps_progress(old self, slot)
   }
@@ -260,7 +263,7 @@ pub fn Memory.set_sharing(edit self, slot: Size, sharing: Sharing) {
       invariant every s: Int { s == slot or @keeps_progress(old self, s) }
       invariant every done in 0..number { @guests[slot].pages[done] is not :settled(_) }
       invariant @has_separated(old self, slot, 0, number)
-      invariant @held_pages() == (old self).held_pages() + (old self).merges_in(slot, 0, number)
+      invariant @held_pages() == (old self).held_pages() + (old self).merges_ended(slot, 0, number)
 
       spec before = self
       @separate(slot, number)
@@ -274,7 +277,7 @@ pub fn Memory.set_sharing(edit self, slot: Size, sharing: Sharing) {
 fn Memory.separate(edit self, slot: Size, number: Size) {
   proved require @has_page(slot, number)
   claim @guests[slot].pages[number] is not :settled(_) and @has_left_copy(old self, slot, number)
-  claim @held_pages() == (old self).held_pages() + Int((old self).has_twin(slot, number))
+  claim @held_pages() == (old self).held_pages() + Int((old self).is_merged_spec(slot, number))
   claim @is_empty(slot, number) == (old self).is_empty(slot, number)
   claim if (old self).is_written(slot, number) { @is_written(slot, number) }
   claim @contents(slot, number) == (old self).contents(slot, number)
@@ -299,7 +302,7 @@ pub fn Memory.bytes(self, slot: Size, number: Size) -> [u8] {
 
 pub fn Memory.is_merged(self, slot: Size, number: Size) -> Bool {
   proved require @has_page(slot, number)
-  claim result == @guests[slot].pages[number].has_twin(@copies)
+  claim result == @guests[slot].pages[number].is_merged_spec(@copies)
   claim never panics
 
   @guests[slot].pages[number].is_merged(@copies)
@@ -308,7 +311,7 @@ pub fn Memory.is_merged(self, slot: Size, number: Size) -> Bool {
 pub fn Memory.write(edit self, slot: Size, number: Size, offset: Size, bytes: [u8]) {
   proved require @has_page(slot, number) and offset + bytes.size <= page_size
   spec before = (old self).contents(slot, number)
-  spec had_twin = (old @guests)[slot].pages[number].has_twin(old @copies)
+  spec was_merged = (old @guests)[slot].pages[number].is_merged_spec(old @copies)
 
   claim every at in 0..page_size {
     @contents(slot, number)[at]
@@ -318,9 +321,9 @@ pub fn Memory.write(edit self, slot: Size, number: Size, offset: Size, bytes: [u
   claim @is_written(slot, number)
   claim @keeps_other_pages(old self, slot, number)
   claim @merges == old @merges and @merges_dropped == old @merges_dropped
-  claim @merges_undone == old @merges_undone + Int(had_twin)
+  claim @merges_undone == old @merges_undone + Int(was_merged)
   claim @held_pages()
-    == (old self).held_pages() + Int(had_twin) + Int((old self).is_empty(slot, number))
+    == (old self).held_pages() + Int(was_merged) + Int((old self).is_empty(slot, number))
   claim @has_left_copy(old self, slot, number)
   claim @prolongs_no_search(old self)
   claim never panics
@@ -360,17 +363,17 @@ pub fn Memory.write_in_place(
 
 pub fn Memory.visit(edit self, slot: Size, number: Size, budget: Int) -> Visit {
   require @guests[slot].sharing is :allowed
-  proved require @has_page(slot, number) and budget >= page.look_cost
+  proved require @has_page(slot, number) and budget >= look_work
   claim @contents(slot, number) == (old self).contents(slot, number)
   claim if (old self).is_written(slot, number) { @guests[slot].pages[number] is :own(_) }
   claim @is_empty(slot, number) == (old self).is_empty(slot, number)
   claim @keeps_other_pages(old self, slot, number)
-  claim page.look_cost <= result.work <= min(budget, page.max_search_cost)
+  claim look_work <= result.work <= min(budget, max_search_work)
   claim result.outcome is :over_budget | :paused(_)
     or @visits_left(slot, number) <= max((old self).visits_left(slot, number) - 1, 0)
   claim @visits_left(slot, number) <= (old self).visits_left(slot, number)
-  claim if budget >= page.search_cost { result.outcome is not :over_budget }
-  claim if budget >= page.max_search_cost { result.outcome is not :paused(_) }
+  claim if budget >= search_work { result.outcome is not :over_budget }
+  claim if budget >= max_search_work { result.outcome is not :paused(_) }
   claim if result.outcome is :paused(_) {
     @comparisons_left(slot, number) < (old self).comparisons_left(slot, number)
   }
@@ -379,7 +382,7 @@ pub fn Memory.visit(edit self, slot: Size, number: Size, budget: Int) -> Visit {
   claim @has_merged(old self, Int(result.outcome is :merged))
   claim never panics except [counter.is_full]
   claim terminates
-  claim result.work == page.look_cost + page.page_cost * page.costly_calls()
+  claim result.work == look_work + page_work * page_work_calls()
 
   start = match @paused {
     some(paused) if paused.slot == slot and paused.number == number => paused.spot
@@ -392,59 +395,60 @@ pub fn Memory.visit(edit self, slot: Size, number: Size, budget: Int) -> Visit {
   visit
 }
 
-pub fn Memory.resident_pages(self) -> Int {
+// Returns the pages of memory that are really held, from the running totals.
+pub fn Memory.count_held_pages(self) -> Int {
   claim result == own_pages(@guests) + @copies.count
 
   @page_count - @empty_count - (@merges - @merges_undone - @merges_dropped)
 }
 
 // Returns how many more pages would be held after a write to each page in `first..end`.
-pub fn Memory.pages_to_write(self, slot: Size, first: Size, end: Size) -> Int {
+pub fn Memory.count_pages_to_write(self, slot: Size, first: Size, end: Size) -> Int {
   proved require slot < @guests.size and first <= end <= @guests[slot].pages.size
-  claim result == @cost_of_writing(slot, first, end)
+  claim result == @pages_to_write(slot, first, end)
   claim never panics
   claim terminates
 
   pages = @guests[slot].pages[first..end]
-  pages.count(held => held is :empty) + page.count_merges(pages, @copies)
+  pages.count(page => page is :empty) + count_merges_ended(pages, @copies)
 }
 
 // Returns how many more pages would be held after a guest was cloned.
-pub fn Memory.pages_to_clone(self, source: Size, sharing: Sharing) -> Int {
+pub fn Memory.count_pages_to_clone(self, source: Size, sharing: Sharing) -> Int {
   proved require source < @guests.size
-  claim result == @cost_of_cloning(source, sharing, @guests[source].pages.size)
+  claim result == @pages_to_clone(source, sharing, @guests[source].pages.size)
   claim never panics
   claim terminates
 
   pages = @guests[source].pages
   match sharing {
-    :allowed => pages.count(held => held is :own(_))
-    :refused => pages.count(held => held is not :empty)
+    :allowed => pages.count(page => page is :own(_))
+    :refused => pages.count(page => page is not :empty)
   }
 }
 
 // Returns how many more pages would be held after a guest refused sharing.
-pub fn Memory.pages_to_refuse(self, slot: Size) -> Int {
+pub fn Memory.count_pages_to_refuse(self, slot: Size) -> Int {
   proved require slot < @guests.size
-  claim result == @cost_of_sharing(slot, :refused)
+  claim result == @pages_to_set_sharing(slot, :refused)
   claim never panics
   claim terminates
 
-  page.count_merges(@guests[slot].pages, @copies)
+  count_merges_ended(@guests[slot].pages, @copies)
 }
 
 // The claims are written in terms of these definitions, which are never compiled.
 
 spec fn pages_pointing_at(guests: [Guest], id: CopyId) -> Int {
-  guests.sum(guest => guest.pages.count(held => held.points_at(id)))
+  guests.sum(guest => guest.pages.count(page => page.points_at(id)))
 }
 
 pub spec fn own_pages(guests: [Guest]) -> Int {
-  guests.sum(guest => guest.pages.count(held => held is :own(_)))
+  guests.sum(guest => guest.pages.count(page => page is :own(_)))
 }
 
 pub spec fn empty_pages(guests: [Guest]) -> Int {
-  guests.sum(guest => guest.pages.count(held => held is :empty))
+  guests.sum(guest => guest.pages.count(page => page is :empty))
 }
 
 // The pages of memory that are really held.
@@ -460,20 +464,21 @@ spec fn Memory.pages_in(self, slot: Int, first: Int, end: Int) -> [Page] {
   }
 }
 
-spec fn Memory.merges_in(self, slot: Int, first: Int, end: Int) -> Int {
-  page.merges_in(@pages_in(slot, first, end), @copies)
+// The merges that end if the pages in `first..end` are separated.
+spec fn Memory.merges_ended(self, slot: Int, first: Int, end: Int) -> Int {
+  merges_ended(@pages_in(slot, first, end), @copies)
 }
 
 // How many more pages are held after a write to each page in `first..end`.
-pub spec fn Memory.cost_of_writing(self, slot: Int, first: Int, end: Int) -> Int {
+pub spec fn Memory.pages_to_write(self, slot: Int, first: Int, end: Int) -> Int {
   opaque
-  @pages_in(slot, first, end).count(held => held is :empty) + @merges_in(slot, first, end)
+  @pages_in(slot, first, end).count(page => page is :empty) + @merges_ended(slot, first, end)
 }
 
 // How many more pages are held after a guest's permission is set.
-pub spec fn Memory.cost_of_sharing(self, slot: Int, sharing: Sharing) -> Int {
+pub spec fn Memory.pages_to_set_sharing(self, slot: Int, sharing: Sharing) -> Int {
   if sharing is :allowed or not 0 <= slot < @guests.size { return 0 }
-  @merges_in(slot, 0, @guests[slot].pages.size)
+  @merges_ended(slot, 0, @guests[slot].pages.size)
 }
 
 // Whether a clone with this permission is merged with its source's page.
@@ -486,12 +491,12 @@ spec fn is_copied(original: Page, sharing: Sharing) -> Bool {
 }
 
 // How many more pages are held once a guest's pages up to `end` are cloned.
-pub spec fn Memory.cost_of_cloning(self, source: Int, sharing: Sharing, end: Int) -> Int {
-  @pages_in(source, 0, end).count(held => is_copied(held, sharing))
+pub spec fn Memory.pages_to_clone(self, source: Int, sharing: Sharing, end: Int) -> Int {
+  @pages_in(source, 0, end).count(page => is_copied(page, sharing))
 }
 
 pub spec fn Memory.merges_by_cloning(self, source: Int, sharing: Sharing, end: Int) -> Int {
-  @pages_in(source, 0, end).count(held => is_joined(held, sharing))
+  @pages_in(source, 0, end).count(page => is_joined(page, sharing))
 }
 
 // Whether a page has the bytes that its source's had, and is new, empty or merged as it should be.
@@ -520,7 +525,7 @@ pub spec fn Memory.has_separated(self, before: Memory, slot: Int, first: Int, en
   opaque
   @keeps_pages_outside(before, slot, first, end) and every id: CopyId {
     @copies.user_count(id)
-      == before.copies.user_count(id) - page.users_in(before.pages_in(slot, first, end), id)
+      == before.copies.user_count(id) - users_in(before.pages_in(slot, first, end), id)
   }
 }
 
@@ -565,8 +570,8 @@ pub spec fn Memory.is_empty(self, slot: Int, number: Int) -> Bool {
   @has_page(slot, number) and @guests[slot].pages[number] is :empty
 }
 
-pub spec fn Memory.has_twin(self, slot: Int, number: Int) -> Bool {
-  @has_page(slot, number) and @guests[slot].pages[number].has_twin(@copies)
+pub spec fn Memory.is_merged_spec(self, slot: Int, number: Int) -> Bool {
+  @has_page(slot, number) and @guests[slot].pages[number].is_merged_spec(@copies)
 }
 
 pub spec fn Memory.shares_copy(self, slot: Int, number: Int, s: Int, n: Int) -> Bool {

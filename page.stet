@@ -7,14 +7,14 @@ import ./tree { Spot }
 
 // Work is counted in units of about one cache line. A checksum, a walk down the tree and a
 // comparison of two pages each take about as long as reading a page.
-pub const look_cost = 1
-pub const page_cost = page_size / 64
+pub const look_work = 1
+pub const page_work = page_size / 64
 
 // A search is a look, a walk and, unless checksums collide, at most one comparison.
-pub const search_cost = look_cost + 2 * page_cost
+pub const search_work = look_work + 2 * page_work
 
 // If they all collide, it takes a comparison at each level of the tree.
-pub const max_search_cost = look_cost + (1 + tree.max_height) * page_cost
+pub const max_search_work = look_work + (1 + tree.max_height) * page_work
 
 const zero_bytes = [u8(0); page_size]
 
@@ -56,7 +56,7 @@ pub fn Page.bytes(self, copies: Copies) -> [u8] {
 
 pub fn Page.is_merged(self, copies: Copies) -> Bool {
   proved require @is_counted_in(copies)
-  claim result == @has_twin(copies)
+  claim result == @is_merged_spec(copies)
   claim never panics
 
   self is :settled(id) and copies.users(id) > 1
@@ -107,7 +107,8 @@ pub fn Page.separate(edit self, edit copies: Copies) {
   claim @is_written() or identical(self, old self)
   claim if has_true_checksums(old copies) { has_true_checksums(copies) }
   claim others_are_untouched(old self, old copies, self, copies)
-  claim memory(self, copies) == memory(old self, old copies) + Int((old self).has_twin(old copies))
+  claim held_pages(self, copies)
+    == held_pages(old self, old copies) + Int((old self).is_merged_spec(old copies))
   claim copies.count < old copies.count or copies.keeps_spots(old copies)
   claim never panics
   claim terminates
@@ -130,8 +131,9 @@ pub fn Page.write(edit self, edit copies: Copies, offset: Size, bytes: [u8]) {
   }
 
   claim others_are_untouched(old self, old copies, self, copies)
-  claim memory(self, copies)
-    == memory(old self, old copies) + Int(old self is :empty or (old self).has_twin(old copies))
+  claim held_pages(self, copies)
+    == held_pages(old self, old copies)
+      + Int(old self is :empty or (old self).is_merged_spec(old copies))
   claim copies.count < old copies.count or copies.keeps_spots(old copies)
   claim never panics
   claim terminates
@@ -154,9 +156,9 @@ pub fn Page.discard(edit self, edit copies: Copies) {
   claim self is :empty
   claim if has_true_checksums(old copies) { has_true_checksums(copies) }
   claim others_are_untouched(old self, old copies, self, copies)
-  claim memory(self, copies)
-    == memory(old self, old copies)
-      - Int(old self is not :empty and not (old self).has_twin(old copies))
+  claim held_pages(self, copies)
+    == held_pages(old self, old copies)
+      - Int(old self is not :empty and not (old self).is_merged_spec(old copies))
   claim copies.count < old copies.count or copies.keeps_spots(old copies)
   claim never panics
   claim terminates
@@ -168,14 +170,14 @@ pub fn Page.discard(edit self, edit copies: Copies) {
 // Visits the page, and does at most `budget` units of work. If that isn't enough, nothing changes,
 // but a search that got partway is `:paused` at the spot to pass as the next visit's `start`.
 pub fn Page.visit(edit self, edit copies: Copies, budget: Int, start: Spot = Spot.top()) -> Visit {
-  require budget >= look_cost
+  require budget >= look_work
   proved require @is_counted_in(copies) and @can_search_from(copies, start)
   proved require if self is :own(_) { copies.total_users() < copies.room() }
   claim @contents(copies) == (old self).contents(old copies)
   claim if (old self).is_written() { self is :own(_) }
   claim (self is :empty) == (old self is :empty)
   claim if self is :empty { result.outcome is :empty and result.work == 1 }
-  claim look_cost <= result.work <= min(budget, max_search_cost)
+  claim look_work <= result.work <= min(budget, max_search_work)
   claim if result.outcome is :over_budget | :paused(_) {
     identical(self, old self)
   } else {
@@ -193,24 +195,25 @@ pub fn Page.visit(edit self, edit copies: Copies, budget: Int, start: Spot = Spo
       and copies.levels_at(spot) < min(copies.levels_at(start), tree.max_height)
   }
 
-  claim if budget >= search_cost { result.outcome is not :over_budget }
-  claim if budget >= max_search_cost { result.outcome is not :paused(_) }
+  claim if budget >= search_work { result.outcome is not :over_budget }
+  claim if budget >= max_search_work { result.outcome is not :paused(_) }
   claim others_are_untouched(old self, old copies, self, copies)
-  claim memory(self, copies) == memory(old self, old copies) - Int(result.outcome is :merged)
+  claim held_pages(self, copies)
+    == held_pages(old self, old copies) - Int(result.outcome is :merged)
   claim never panics
   claim terminates
-  claim result.work == look_cost + page_cost * costly_calls()
+  claim result.work == look_work + page_work * page_work_calls()
 
-  if self is :empty { return Visit { outcome: :empty, work: look_cost } }
-  :own(own) = edit self else return Visit { outcome: :already_settled, work: look_cost }
+  if self is :empty { return Visit { outcome: :empty, work: look_work } }
+  :own(own) = edit self else return Visit { outcome: :already_settled, work: look_work }
   if own.history.rest > 0 or own.history.is_written { return own.pass_over(budget) }
-  if budget < search_cost { return Visit { outcome: :over_budget, work: look_cost } }
+  if budget < search_work { return Visit { outcome: :over_budget, work: look_work } }
 
   // Nothing was written since the checksum was taken, so it's still right.
   checksum = own.history.checksum
-  max_comparisons = (budget - look_cost - page_cost) / page_cost
+  max_comparisons = (budget - look_work - page_work) / page_work
   search = copies.search(own.bytes.value, checksum, max_comparisons, start)
-  work = look_cost + page_cost + search.comparisons * page_cost
+  work = look_work + page_work + search.comparisons * page_work
   match search.outcome {
     :twin(id) => {
       copies.join(id)
@@ -231,25 +234,25 @@ pub fn Page.visit(edit self, edit copies: Copies, budget: Int, start: Spot = Spo
 fn OwnPage.pass_over(edit self, budget: Int) -> Visit {
   if @history.rest > 0 {
     @history.note_rest()
-    return Visit { outcome: :changing, work: look_cost }
+    return Visit { outcome: :changing, work: look_work }
   }
 
-  if budget < look_cost + page_cost { return Visit { outcome: :over_budget, work: look_cost } }
+  if budget < look_work + page_work { return Visit { outcome: :over_budget, work: look_work } }
   @history.note_checksum(xxh.xxh64(@bytes.value))
-  Visit { outcome: :changing, work: look_cost + page_cost }
+  Visit { outcome: :changing, work: look_work + page_work }
 }
 
 // Returns the merges that would end if all of these pages were separated, each of which takes a
 // page of memory. The last user of a copy ends none, since it gets the copy's own memory.
-pub fn count_merges(pages: [Page], copies: Copies) -> Size {
+pub fn count_merges_ended(pages: [Page], copies: Copies) -> Size {
   proved require every page in pages { page.is_counted_in(copies) }
-  claim result == merges_in(pages, copies)
+  claim result == merges_ended(pages, copies)
   claim never panics
   claim terminates
 
   var leavers = Map<CopyId, Int>(), merges = 0
   for at, page in pages {
-    invariant merges == merges_in(pages[..at], copies)
+    invariant merges == merges_ended(pages[..at], copies)
     invariant every other: CopyId {
       (leavers.get(other) else 0)
         == min(users_in(pages[..at], other), max(copies.user_count(other) - 1, 0))
@@ -269,7 +272,7 @@ pub fn count_merges(pages: [Page], copies: Copies) -> Size {
 // The claims are written in terms of these definitions, which are never compiled.
 
 // The checksums, walks down the tree and comparisons of two pages that a call has really made.
-pub spec fn costly_calls() -> Int {
+pub spec fn page_work_calls() -> Int {
   xxh.xxh64.calls.size + Copies.search.calls.size + copies.side_of.calls.size
 }
 
@@ -287,7 +290,8 @@ pub spec fn Page.is_counted_in(self, copies: Copies) -> Bool {
   if self is :settled(id) { copies.user_count(id) > 0 } else { true }
 }
 
-pub spec fn Page.has_twin(self, copies: Copies) -> Bool {
+// Whether its copy has another user. This is what `is_merged` has to return.
+pub spec fn Page.is_merged_spec(self, copies: Copies) -> Bool {
   self is :settled(id) and copies.user_count(id) > 1
 }
 
@@ -326,18 +330,19 @@ spec fn true_checksum(bytes: [u8]) -> u64 {
 
 pub spec fn users_in(pages: [Page], id: CopyId) -> Int { pages.count(page => page.points_at(id)) }
 
-// The pages that still have a twin when their turn comes, if these are separated in order.
-pub spec fn merges_in(pages: [Page], copies: Copies) -> Int {
+// The merges that end if these pages are separated in order. That's one for each page that's still
+// merged when its turn comes.
+pub spec fn merges_ended(pages: [Page], copies: Copies) -> Int {
   claim 0 <= result <= pages.size
 
   last = pages.last() else return 0
   earlier = pages[..pages.size - 1]
-  merges_in(earlier, copies)
+  merges_ended(earlier, copies)
     + Int(last is :settled(id) and copies.user_count(id) - users_in(earlier, id) > 1)
 }
 
 // The pages of memory that this page and all the copies hold between them.
-pub spec fn memory(page: Page, copies: Copies) -> Int { Int(page is :own(_)) + copies.count }
+pub spec fn held_pages(page: Page, copies: Copies) -> Int { Int(page is :own(_)) + copies.count }
 
 // Across a change to one page, each copy keeps its other users, and its bytes if it has any such.
 pub spec fn others_are_untouched(

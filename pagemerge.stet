@@ -21,14 +21,14 @@ pub const page_size = copies.page_size
 // Pages are numbered in 32 bits, so the guests can have 16 TiB between them.
 pub const max_pages = 0xffff_ffff
 
-// Looking at a page costs 1 unit of work. A checksum, a walk down the tree and a comparison of two
-// pages cost 64 each. The smallest budget pays for a look, a walk and one comparison.
-pub const min_budget = page.search_cost
+// Looking at a page takes 1 unit of work. A checksum, a walk down the tree and a comparison of two
+// pages take 64 each. The smallest budget pays for a look, a walk and one comparison.
+pub const min_budget = page.search_work
 
 // This pays for about 60 checksums, or 30 merges.
 pub const default_budget = 4096
 
-claim default_budget >= page.max_search_cost
+claim default_budget >= page.max_search_work
 
 pub type Budget = Int where it >= min_budget
 
@@ -78,8 +78,9 @@ pub data Step {
 
 // A merge points one page at another's copy, and so saves one page until it's undone or dropped.
 pub data Stats {
-  // The pages that guests see, and the pages of memory that it takes to hold them.
+  // The pages that guests see.
   guest_pages: Size,
+  // The pages of memory that the Host holds for them.
   resident_pages: Int,
   // The guests' pages that hold no memory. They don't count as saved.
   empty_pages: Size = 0,
@@ -171,7 +172,7 @@ pub fn Host.set_limit(edit self, limit: Limit) fails Problem {
   claim never panics
   claim terminates
 
-  if @memory.resident_pages() > limit { fail :out_of_memory }
+  if @memory.count_held_pages() > limit { fail :out_of_memory }
   @limit = limit
 }
 
@@ -191,12 +192,12 @@ pub fn Host.add_guest(
   sharing: Sharing,
   backing: Backing = :full,
 ) -> GuestId fails Problem {
-  spec cost = if backing is :full { page_count } else { 0 }
+  spec needed = if backing is :full { page_count } else { 0 }
 
   claim if old @memory.page_count + page_count > max_pages {
     fails :too_many_pages
-  } else if (old self).has_room_for(cost) {
-    succeeds and @has_grown_by(old self, cost)
+  } else if (old self).has_room_for(needed) {
+    succeeds and @has_grown_by(old self, needed)
   } else {
     fails :out_of_memory
   }
@@ -241,15 +242,15 @@ pub fn Host.add_guest(
 pub fn Host.clone_guest(edit self, source: GuestId, sharing: Sharing) -> GuestId fails Problem {
   spec size = (old self).size_of(source)
   spec page_count = size / page_size
-  spec cost = (old @memory).cost_of_cloning(source.slot, sharing, page_count)
+  spec needed = (old @memory).pages_to_clone(source.slot, sharing, page_count)
 
-  // The cost that it's refused for is the one that it really has.
+  // The pages that it's refused for are the ones that it really takes.
   claim if not (old self).has_guest(source) {
     fails :no_such_guest
   } else if old @memory.page_count + page_count > max_pages {
     fails :too_many_pages
-  } else if (old self).has_room_for(cost) {
-    succeeds and @has_grown_by(old self, cost)
+  } else if (old self).has_room_for(needed) {
+    succeeds and @has_grown_by(old self, needed)
   } else {
     fails :out_of_memory
   }
@@ -296,7 +297,7 @@ pub fn Host.clone_guest(edit self, source: GuestId, sharing: Sharing) -> GuestId
 
   slot = @slot_of(source)
   if @memory.guests[slot].pages.size > max_pages - @memory.page_count { fail :too_many_pages }
-  @check_room(() => @memory.pages_to_clone(slot, sharing))
+  @check_room(() => @memory.count_pages_to_clone(slot, sharing))
 
   serial = @next_serial
   @next_serial = counter.one_more(serial)
@@ -317,13 +318,13 @@ pub fn Host.remove_guest(edit self, id: GuestId) fails Problem {
 
 // Changes whether a guest's pages may be merged. Refusing separates all of them before it returns.
 pub fn Host.set_sharing(edit self, id: GuestId, sharing: Sharing) fails Problem {
-  spec cost = (old @memory).cost_of_sharing(id.slot, sharing)
+  spec needed = (old @memory).pages_to_set_sharing(id.slot, sharing)
 
-  // The cost that it's refused for is the one that it really has.
+  // The pages that it's refused for are the ones that it really takes.
   claim if not (old self).has_guest(id) {
     fails :no_such_guest
-  } else if (old self).has_room_for(cost) {
-    succeeds and @has_grown_by(old self, cost)
+  } else if (old self).has_room_for(needed) {
+    succeeds and @has_grown_by(old self, needed)
   } else {
     fails :out_of_memory
   }
@@ -343,7 +344,7 @@ pub fn Host.set_sharing(edit self, id: GuestId, sharing: Sharing) fails Problem 
   claim terminates
 
   slot = @slot_of(id)
-  if sharing is :refused { @check_room(() => @memory.pages_to_refuse(slot)) }
+  if sharing is :refused { @check_room(() => @memory.count_pages_to_refuse(slot)) }
   @memory.set_sharing(slot, sharing)
 }
 
@@ -379,13 +380,13 @@ pub fn Host.read(self, id: GuestId, address: Int, edit out: [u8]) fails Problem 
 
 // Stores `bytes` in the guest's memory, starting at `address`. If it fails, nothing is written.
 pub fn Host.write(edit self, id: GuestId, address: Int, bytes: [u8]) fails Problem {
-  spec cost = (old self).cost_of_writing(id, address, bytes.size)
+  spec needed = (old self).cost_of_writing(id, address, bytes.size)
 
-  // The cost that it's refused for is the one that it really has.
+  // The pages that it's refused for are the ones that it really takes.
   claim if not (old self).has_range(id, address, bytes.size) {
     fails :no_such_guest or fails :out_of_range
-  } else if (old self).has_room_for(cost) {
-    succeeds and @has_grown_by(old self, cost)
+  } else if (old self).has_room_for(needed) {
+    succeeds and @has_grown_by(old self, needed)
   } else {
     fails :out_of_memory
   }
@@ -405,7 +406,7 @@ pub fn Host.write(edit self, id: GuestId, address: Int, bytes: [u8]) fails Probl
   // However guests write between steps, they can't keep a pass from ending.
   claim @left_in_pass() <= (old self).left_in_pass()
 
-  // A write inside one page undoes a merge just if that page had a twin.
+  // A write inside one page undoes a merge just if that page was merged.
   claim if succeeds and 0 < bytes.size <= page_size - address % page_size {
     @memory.merges_undone == old @memory.merges_undone + Int((old self).has_twin(id, address))
   }
@@ -422,7 +423,7 @@ pub fn Host.write(edit self, id: GuestId, address: Int, bytes: [u8]) fails Probl
   if @memory.write_in_place(id.slot, first, address % page_size, bytes) { return }
 
   end = (address + bytes.size).ceil_div(page_size)
-  @check_room(() => @memory.pages_to_write(id.slot, first, end))
+  @check_room(() => @memory.count_pages_to_write(id.slot, first, end))
 
   var done = 0
   spec var next = first
@@ -438,7 +439,7 @@ pub fn Host.write(edit self, id: GuestId, address: Int, bytes: [u8]) fails Probl
 
     invariant next == if done == bytes.size { end } else { (address + done) / page_size }
     invariant @memory.has_separated(old @memory, id.slot, first, next)
-    invariant @has_grown_by(old self, (old @memory).cost_of_writing(id.slot, first, next))
+    invariant @has_grown_by(old self, (old @memory).pages_to_write(id.slot, first, next))
 
     (number, offset, size) = first_piece(address + done, bytes.size - done)
     spec before = self
@@ -478,9 +479,9 @@ pub fn Host.discard(edit self, id: GuestId, address: Int, size: Int) -> Size fai
   end = (address + size) / page_size
   if first >= end { return 0 }
 
-  held = @memory.resident_pages()
+  held_before = @memory.count_held_pages()
   @memory.discard(id.slot, first, end)
-  held - @memory.resident_pages()
+  held_before - @memory.count_held_pages()
 }
 
 // Whether the page that holds `address` shares its bytes with another.
@@ -499,7 +500,7 @@ pub fn Host.is_merged(self, id: GuestId, address: Int) -> Bool fails Problem {
   claim terminates
 
   @check_range(id, address, 1)
-  proof twin_has_an_address(self, id, address)
+  proof merged_with_another_address(self, id, address)
   @memory.is_merged(id.slot, address / page_size)
 }
 
@@ -522,8 +523,8 @@ pub fn Host.scan(edit self, budget: Budget = default_budget) -> Step {
 
   // A pass lasts from its first step to its last, and visits no guest that came in between.
   claim @pass == if result.finished_pass { none } else { some((old self).current_pass()) }
-  claim before Memory.visit(held, slot, _, _) {
-    slot < held.guests.size and (old self).current_pass().covers(held.guests[slot])
+  claim before Memory.visit(memory, slot, _, _) {
+    slot < memory.guests.size and (old self).current_pass().covers(memory.guests[slot])
   }
 
   // Each merge that it reports frees a page, and is added to the total.
@@ -551,7 +552,7 @@ pub fn Host.scan(edit self, budget: Budget = default_budget) -> Step {
   claim result.work
     == Memory.visit.calls.size
       + (@end_of(old self, result).slot - old @cursor.slot)
-      + 64 * page.costly_calls()
+      + 64 * page.page_work_calls()
 
   claim never uses tree.Tree.seek except [copies.Copies.search]
 
@@ -570,7 +571,7 @@ pub fn Host.scan(edit self, budget: Budget = default_budget) -> Step {
   while @cursor.slot < pass.slot_count {
     invariant @is_partway_through(old self, step) and step.work <= budget
     invariant step.work
-      == Memory.visit.calls.size + (@cursor.slot - old @cursor.slot) + 64 * page.costly_calls()
+      == Memory.visit.calls.size + (@cursor.slot - old @cursor.slot) + 64 * page.page_work_calls()
     decreases pass.slot_count - @cursor.slot
 
     guest = @memory.guests[@cursor.slot]
@@ -579,7 +580,7 @@ pub fn Host.scan(edit self, budget: Budget = default_budget) -> Step {
     while @cursor.page < end {
       invariant @is_partway_through(old self, step) and step.work <= budget and @cursor.slot == slot
       invariant step.work
-        == Memory.visit.calls.size + (@cursor.slot - old @cursor.slot) + 64 * page.costly_calls()
+        == Memory.visit.calls.size + (@cursor.slot - old @cursor.slot) + 64 * page.page_work_calls()
       decreases end - @cursor.page
 
       proof pages_passed_are_few(old @memory, @cursor)
@@ -604,7 +605,7 @@ pub fn Host.scan(edit self, budget: Budget = default_budget) -> Step {
 
     if step.work == budget { return step }
     @cursor = Cursor { slot: @cursor.slot + 1 }
-    step.work += page.look_cost
+    step.work += page.look_work
   }
 
   @pass = none
@@ -627,7 +628,7 @@ pub fn Host.stats(self) -> Stats {
 
   Stats {
     guest_pages: @memory.page_count,
-    resident_pages: @memory.resident_pages(),
+    resident_pages: @memory.count_held_pages(),
     empty_pages: @memory.empty_count,
     limit: @limit,
     merges: @memory.merges,
@@ -654,7 +655,7 @@ fn Host.check_range(self, id: GuestId, address: Int, size: Int) fails Problem {
 // The pages that a call needs are only counted if there's a limit. It's inline so that a write
 // with no limit pays for a test, and not for a call.
 inline fn Host.check_room(self, needed: fn() -> Int) fails Problem {
-  if @limit is some(limit) and needed() > limit - @memory.resident_pages() { fail :out_of_memory }
+  if @limit is some(limit) and needed() > limit - @memory.count_held_pages() { fail :out_of_memory }
 }
 
 // Returns the page number, offset and size of the part of a range that lies in its first page.
@@ -694,10 +695,11 @@ pub spec fn Host.has_grown_by(self, before: Host, pages: Int) -> Bool {
   @memory.held_pages() == before.memory.held_pages() + pages
 }
 
-// How many more pages are held after this write. That doesn't depend on the limit.
+// How many more pages of memory are held after this write, whatever the limit is. The "cost" in
+// this name is pages, and not the scanner's work.
 pub spec fn Host.cost_of_writing(self, id: GuestId, address: Int, size: Int) -> Int {
   if size == 0 { return 0 }
-  @memory.cost_of_writing(id.slot, address / page_size, (address + size - 1) / page_size + 1)
+  @memory.pages_to_write(id.slot, address / page_size, (address + size - 1) / page_size + 1)
 }
 
 // The byte that a guest would read, or none if it has no such address.
@@ -723,8 +725,11 @@ pub spec fn Host.is_settled(self, id: GuestId, address: Int) -> Bool {
       and @passes_left(id, address) == 0)
 }
 
+// Whether the page at this address is merged now, as `is_merged` reports. Despite the name, it
+// isn't enough that it has a twin, which is a page that it could be merged with. For that, see
+// `are_twins`.
 pub spec fn Host.has_twin(self, id: GuestId, address: Int) -> Bool {
-  @has_range(id, address, 1) and @memory.has_twin(id.slot, address / page_size)
+  @has_range(id, address, 1) and @memory.is_merged_spec(id.slot, address / page_size)
 }
 
 // Whether two addresses are in different pages, which point at one copy.
@@ -760,8 +765,8 @@ pub spec fn Host.page_at(self, id: GuestId, address: Int) -> [u8] {
   if @has_range(id, address, 1) { @memory.contents(id.slot, address / page_size) } else { [] }
 }
 
-// Whether two addresses are in different pages that have equal bytes, and may both be shared.
-// An empty page is nobody's twin.
+// Whether two addresses are in different pages that could be merged, or already are: they have
+// equal bytes, and both may be shared. An empty page is nobody's twin.
 pub spec fn Host.are_twins(self, id: GuestId, address: Int, other: GuestId, at: Int) -> Bool {
   @has_range(id, address, 1)
     and @has_range(other, at, 1)
@@ -837,7 +842,7 @@ spec fn Host.is_partway_through(self, before: Host, step: Step) -> Bool {
     and @memory.copies.count - before.memory.copies.count <= moved
     // Even with no limit on its budget, a step is too short for its counts to overflow.
     and step.merged + step.changing <= step.pages <= @cursor.pages_passed(guests)
-    and step.work <= @cursor.slot + step.pages * page.max_search_cost
+    and step.work <= @cursor.slot + step.pages * page.max_search_work
     and if step.work == 0 {
       identical(@memory, before.memory) and @cursor == before.cursor
     } else {

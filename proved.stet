@@ -45,9 +45,9 @@ pub fn quiet_guest_clones_for_free(edit host: Host, budget: Budget, id: GuestId)
   }
 
   proof pagemerge.settled_guest_costs_nothing(host, id)
-  held = host.stats().resident_pages
+  held_before = host.stats().resident_pages
   _ = host.clone_guest(id, :allowed) catch problem { return problem is :too_many_pages }
-  host.stats().resident_pages == held
+  host.stats().resident_pages == held_before
 }
 
 // Whichever of a source and its clone writes and discards, the other still has the source's bytes.

@@ -1,9 +1,9 @@
 part of memory
 
 // A copy's count of users says whether any other page really points at it.
-pub proof fn twin_is_another_page(memory: Memory, slot: Int, number: Int) {
+pub proof fn merged_with_another_page(memory: Memory, slot: Int, number: Int) {
   require memory.has_page(slot, number)
-  claim memory.has_twin(slot, number) == any s, guest in memory.guests {
+  claim memory.is_merged_spec(slot, number) == any s, guest in memory.guests {
     any n in 0..guest.pages.size { memory.shares_copy(slot, number, s, n) }
   }
 
@@ -14,10 +14,10 @@ pub proof fn twin_is_another_page(memory: Memory, slot: Int, number: Int) {
 proof fn others_in_host(guests: [Guest], slot: Int, id: CopyId) {
   require 0 <= slot < guests.size
 
-  spec others = pages_pointing_at(guests, id) - guests[slot].pages.count(held => held.points_at(id))
+  spec others = pages_pointing_at(guests, id) - guests[slot].pages.count(page => page.points_at(id))
   claim others >= 0
   claim (others > 0) == any s, guest in guests {
-    s != slot and any held in guest.pages { held.points_at(id) }
+    s != slot and any page in guest.pages { page.points_at(id) }
   }
 }
 
@@ -36,11 +36,12 @@ pub proof fn settled_twins_share(memory: Memory, slot: Int, number: Int, s: Int,
 proof fn all_are_counted(guests: [Guest], counts: Copies) {
   require every id: CopyId { counts.user_count(id) == pages_pointing_at(guests, id) }
   claim every guest in guests {
-    every held in guest.pages { held.is_counted_in(counts) }
+    every page in guest.pages { page.is_counted_in(counts) }
   }
 }
 
-// Partway through a run of pages, the next one costs just what was counted for it at the start.
+// Partway through a run of pages, the next one takes just the memory that was counted for it at the
+// start.
 pub proof fn one_more_is_separated(
   start: Memory,
   before: Memory,
@@ -53,10 +54,10 @@ pub proof fn one_more_is_separated(
   require before.has_separated(start, slot, first, number)
   require after.keeps_other_pages(before, slot, number), after.has_left_copy(before, slot, number)
   claim after.has_separated(start, slot, first, number + 1)
-  claim start.merges_in(slot, first, number + 1)
-    == start.merges_in(slot, first, number) + Int(before.has_twin(slot, number))
-  claim start.cost_of_writing(slot, first, number + 1)
-    == start.cost_of_writing(slot, first, number)
-      + Int(before.has_twin(slot, number))
+  claim start.merges_ended(slot, first, number + 1)
+    == start.merges_ended(slot, first, number) + Int(before.is_merged_spec(slot, number))
+  claim start.pages_to_write(slot, first, number + 1)
+    == start.pages_to_write(slot, first, number)
+      + Int(before.is_merged_spec(slot, number))
       + Int(before.is_empty(slot, number))
 }

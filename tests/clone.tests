@@ -153,7 +153,7 @@ test "a copied page is new, however close its source is to merging" {
   expect picture(host, bo) == "AA"
 }
 
-test "a page whose twins have all gone is still shared with a clone" {
+test "a page that outlasts those that it was merged with is still shared with a clone" {
   var host = Host.new()
   ann = add_lettered_guest(edit host, "a")
   bo = add_lettered_guest(edit host, "a")

@@ -12,7 +12,7 @@ test "each merge saves a page" {
   expect host.stats().saved_bytes() == 3 * page_size
 }
 
-test "a write undoes a merge only if the page still had a twin" {
+test "a write undoes a merge only if the page was still merged" {
   var host = Host.new()
   guest = add_lettered_guest(edit host, "aaa")
   run_passes(edit host, 2)
