@@ -57,7 +57,7 @@ pub fn Copies.new() -> Copies {
 
 // Makes room for `size` copies, so that `add` never has to allocate.
 pub fn Copies.grow_to(edit self, size: u32) {
-  claim @count == old @count and every id: CopyId { @is_as_in(old self, id) }
+  claim @count == old @count and every id: CopyId { @keeps_copy(old self, id) }
   claim @total_users() == (old self).total_users() and @room() == max(size, (old self).room())
   claim @keeps_spots(old self)
   claim never panics
@@ -162,7 +162,7 @@ pub fn Copies.add(edit self, spot: Spot, take bytes: PageBytes, checksum: u64) {
   claim (old self).user_count(added) == 0 and @user_count(added) == 1
   claim @contents(added) == (old bytes).value and @count == old @count + 1
   claim @checksum_of(added) == checksum
-  claim every other: CopyId { other == added or @is_as_in(old self, other) }
+  claim every other: CopyId { other == added or @keeps_copy(old self, other) }
   claim @total_users() == (old self).total_users() + 1 and @room() == (old self).room()
   claim never panics
   claim terminates
@@ -179,7 +179,7 @@ pub fn Copies.join(edit self, id: CopyId) {
   claim @user_count(id) == (old self).user_count(id) + 1
   claim @contents(id) == (old self).contents(id) and @count == old @count
   claim @checksum_of(id) == (old self).checksum_of(id)
-  claim every other: CopyId { other == id or @is_as_in(old self, other) }
+  claim every other: CopyId { other == id or @keeps_copy(old self, other) }
   claim @total_users() == (old self).total_users() + 1 and @room() == (old self).room()
   claim @keeps_spots(old self)
   claim never panics
@@ -268,7 +268,8 @@ pub spec fn Copies.is_place_for(self, spot: Spot, bytes: [u8], checksum: u64) ->
   @tree.is_empty_spot(spot) and @leads_to(spot, SortKey { checksum, bytes })
 }
 
-pub spec fn Copies.is_as_in(self, before: Copies, id: CopyId) -> Bool {
+// Whether a copy has the same users, bytes and checksum as before.
+pub spec fn Copies.keeps_copy(self, before: Copies, id: CopyId) -> Bool {
   @user_count(id) == before.user_count(id)
     and @contents(id) == before.contents(id)
     and (@user_count(id) == 0 or @checksum_of(id) == before.checksum_of(id))
@@ -282,5 +283,5 @@ pub spec fn Copies.has_lost_a_user(self, before: Copies, id: CopyId) -> Bool {
     and @room() == before.room()
     and @count == before.count - Int(@user_count(id) == 0)
     and (@user_count(id) == 0 or @keeps_spots(before))
-    and every other: CopyId { other == id or @is_as_in(before, other) }
+    and every other: CopyId { other == id or @keeps_copy(before, other) }
 }

@@ -86,7 +86,7 @@ pub fn Memory.add_guest(
   }
 
   claim result == old @guests.size or (old @guests)[result].serial is none
-  claim @keeps_other_guests(old self, result)
+  claim @changes_only_guest(old self, result)
   claim @held_pages() == (old self).held_pages() + if backing is :full { page_count } else { 0 }
   claim every other, guest in old @guests { other == result or identical(@guests[other], guest) }
   claim @saved_pages() == (old self).saved_pages()
@@ -119,7 +119,7 @@ pub fn Memory.clone_guest(edit self, source: Size, serial: Size, sharing: Sharin
   claim @guests[result].sharing == sharing and @guests[result].pages.size == size
   claim every number in 0..size { @is_clone_of(old self, source, result, number) }
   claim result == old @guests.size or (old @guests)[result].serial is none
-  claim @keeps_other_guests(old self, result)
+  claim @changes_only_guest(old self, result)
   claim @held_pages() == (old self).held_pages() + (old self).pages_to_clone(source, sharing, size)
   claim @has_merged(old self, (old self).merges_by_cloning(source, sharing, size))
   claim every number in 0..size {
@@ -136,7 +136,7 @@ pub fn Memory.clone_guest(edit self, source: Size, serial: Size, sharing: Sharin
   slot = @add_guest(serial, page_count, sharing, :empty)
   spec added = self
   for number in 0..page_count {
-    invariant @keeps_pages_outside(added, slot, 0, number)
+    invariant @changes_only_range(added, slot, 0, number)
     invariant every done in 0..number { @is_clone_of(old self, source, slot, done) }
     invariant @held_pages()
       == (old self).held_pages() + (old self).pages_to_clone(source, sharing, number)
@@ -153,7 +153,7 @@ fn Memory.clone_page(edit self, source: Size, slot: Size, number: Size) {
   spec original = (old @guests)[source].pages[number]
   spec sharing = (old @guests)[slot].sharing
 
-  claim @is_clone_of(old self, source, slot, number) and @keeps_other_pages(old self, slot, number)
+  claim @is_clone_of(old self, source, slot, number) and @changes_only_page(old self, slot, number)
   claim @held_pages() == (old self).held_pages() + Int(is_copied(original, sharing))
   claim @has_merged(old self, Int(is_joined(original, sharing)))
   claim @prolongs_no_search(old self)
@@ -171,7 +171,7 @@ fn Memory.clone_page(edit self, source: Size, slot: Size, number: Size) {
 pub fn Memory.remove_guest(edit self, slot: Size) {
   proved require slot < @guests.size
   claim @guests.size == old @guests.size and @guests[slot].serial is none
-  claim @keeps_other_guests(old self, slot)
+  claim @changes_only_guest(old self, slot)
   claim @counts_losses_as_dropped(old self) and @held_pages() <= (old self).held_pages()
   claim @prolongs_no_search(old self)
   claim never panics
@@ -188,7 +188,7 @@ pub fn Memory.remove_guest(edit self, slot: Size) {
 
 fn Memory.drop_last_page(edit self, slot: Size) {
   proved require @has_page(slot, 0)
-  claim @guests.size == old @guests.size and @keeps_other_guests(old self, slot)
+  claim @guests.size == old @guests.size and @changes_only_guest(old self, slot)
   claim @guests[slot].pages.size == (old @guests)[slot].pages.size - 1
   claim @counts_losses_as_dropped(old self) and @held_pages() <= (old self).held_pages()
   claim @prolongs_no_search(old self)
@@ -213,7 +213,7 @@ fn Memory.drop_last_page(edit self, slot: Size) {
 pub fn Memory.discard(edit self, slot: Size, first: Size, end: Size) {
   proved require slot < @guests.size and first <= end <= @guests[slot].pages.size
   claim every number in first..end { @is_empty(slot, number) }
-  claim @keeps_pages_outside(old self, slot, first, end)
+  claim @changes_only_range(old self, slot, first, end)
   claim @counts_losses_as_dropped(old self) and @held_pages() <= (old self).held_pages()
   claim @prolongs_no_search(old self)
   claim never panics
@@ -224,7 +224,7 @@ pub fn Memory.discard(edit self, slot: Size, first: Size, end: Size) {
 
 fn Memory.discard_page(edit self, slot: Size, number: Size) {
   proved require @has_page(slot, number)
-  claim @is_empty(slot, number) and @keeps_other_pages(old self, slot, number)
+  claim @is_empty(slot, number) and @changes_only_page(old self, slot, number)
   claim @counts_losses_as_dropped(old self) and @held_pages() <= (old self).held_pages()
   claim @prolongs_no_search(old self)
   claim never panics
@@ -243,12 +243,12 @@ fn Memory.discard_page(edit self, slot: Size, number: Size) {
 
 pub fn Memory.set_sharing(edit self, slot: Size, sharing: Sharing) {
   proved require slot < @guests.size
-  claim @guests.size == old @guests.size and @keeps_other_guests(old self, slot)
-  claim @guests[slot].sharing == sharing and @keeps_guest_memory(old self, slot)
+  claim @guests.size == old @guests.size and @changes_only_guest(old self, slot)
+  claim @guests[slot].sharing == sharing and @keeps_bytes_and_marks_of_guest(old self, slot)
   claim @counts_losses_as_dropped(old self)
   claim @held_pages() == (old self).held_pages() + (old self).pages_to_set_sharing(slot, sharing)
   claim if sharing is :allowed {
-    @saved_pages() == (old self).saved_pages() and @keeps_progress(old self, slot)
+    @saved_pages() == (old self).saved_pages() and @keeps_visits_left_of_guest(old self, slot)
   }
 
   claim @prolongs_no_search(old self)
@@ -257,10 +257,10 @@ pub fn Memory.set_sharing(edit self, slot: Size, sharing: Sharing) {
 
   if sharing is :refused {
     for number in 0..@guests[slot].pages.size {
-      invariant @has_guests_of(old self) and @has_contents_of(old self)
+      invariant @keeps_guest_list(old self) and @keeps_bytes_of_all_pages(old self)
       invariant @counts_losses_as_dropped(old self)
-      invariant every s: Int { @keeps_writes_marked(old self, s) }
-      invariant every s: Int { s == slot or @keeps_progress(old self, s) }
+      invariant every s: Int { @keeps_write_marks_of_guest(old self, s) }
+      invariant every s: Int { s == slot or @keeps_visits_left_of_guest(old self, s) }
       invariant every done in 0..number { @guests[slot].pages[done] is not :settled(_) }
       invariant @has_separated(old self, slot, 0, number)
       invariant @held_pages() == (old self).held_pages() + (old self).merges_ended(slot, 0, number)
@@ -281,7 +281,7 @@ fn Memory.separate(edit self, slot: Size, number: Size) {
   claim @is_empty(slot, number) == (old self).is_empty(slot, number)
   claim if (old self).is_written(slot, number) { @is_written(slot, number) }
   claim @contents(slot, number) == (old self).contents(slot, number)
-  claim @keeps_other_pages(old self, slot, number)
+  claim @changes_only_page(old self, slot, number)
   claim @counts_losses_as_dropped(old self)
   claim @prolongs_no_search(old self)
   claim never panics
@@ -319,7 +319,7 @@ pub fn Memory.write(edit self, slot: Size, number: Size, offset: Size, bytes: [u
   }
 
   claim @is_written(slot, number)
-  claim @keeps_other_pages(old self, slot, number)
+  claim @changes_only_page(old self, slot, number)
   claim @merges == old @merges and @merges_dropped == old @merges_dropped
   claim @merges_undone == old @merges_undone + Int(was_merged)
   claim @held_pages()
@@ -367,7 +367,7 @@ pub fn Memory.visit(edit self, slot: Size, number: Size, budget: Int) -> Visit {
   claim @contents(slot, number) == (old self).contents(slot, number)
   claim if (old self).is_written(slot, number) { @guests[slot].pages[number] is :own(_) }
   claim @is_empty(slot, number) == (old self).is_empty(slot, number)
-  claim @keeps_other_pages(old self, slot, number)
+  claim @changes_only_page(old self, slot, number)
   claim look_work <= result.work <= min(budget, max_search_work)
   claim result.outcome is :over_budget | :paused(_)
     or @visits_left(slot, number) <= max((old self).visits_left(slot, number) - 1, 0)
@@ -523,12 +523,13 @@ pub spec fn Memory.has_left_copy(self, before: Memory, slot: Int, number: Int) -
 // Whether the pages in `first..end` have left their copies, and no other page has changed.
 pub spec fn Memory.has_separated(self, before: Memory, slot: Int, first: Int, end: Int) -> Bool {
   opaque
-  @keeps_pages_outside(before, slot, first, end) and every id: CopyId {
+  @changes_only_range(before, slot, first, end) and every id: CopyId {
     @copies.user_count(id)
       == before.copies.user_count(id) - users_in(before.pages_in(slot, first, end), id)
   }
 }
 
+// Whether the three totals of merges have grown by just these amounts.
 pub spec fn Memory.has_counted(
   self,
   before: Memory,
@@ -553,6 +554,7 @@ pub spec fn Memory.counts_losses_as_undone(self, before: Memory) -> Bool {
   lost >= 0 and @has_counted(before, merged: 0, undone: lost, dropped: 0)
 }
 
+// Whether each page that's no longer saved was counted as dropped, and nothing else was counted.
 pub spec fn Memory.counts_losses_as_dropped(self, before: Memory) -> Bool {
   lost = before.saved_pages() - @saved_pages()
   lost >= 0 and @has_counted(before, merged: 0, undone: 0, dropped: lost)
@@ -611,6 +613,7 @@ spec fn Memory.levels_left(self, slot: Int, number: Int) -> Int {
   }
 }
 
+// Whether no page's search can take more comparisons than it could before.
 pub spec fn Memory.prolongs_no_search(self, before: Memory) -> Bool {
   every slot: Int {
     every number: Int {
@@ -619,20 +622,11 @@ pub spec fn Memory.prolongs_no_search(self, before: Memory) -> Bool {
   }
 }
 
-pub spec fn Memory.keeps_progress(self, before: Memory, slot: Int) -> Bool {
-  every number: Int {
-    @visits_left(slot, number) == before.visits_left(slot, number)
-  }
-}
-
-pub spec fn Memory.keeps_writes_marked(self, before: Memory, slot: Int) -> Bool {
-  every number: Int {
-    not before.is_written(slot, number) or @is_written(slot, number)
-  }
-}
+// These compare a Memory with an earlier one. A `keeps_` name says what's unchanged, and allows
+// anything else. A `changes_only_` name says what may differ, and is about all the rest.
 
 // Whether the same guests are in the same slots, with the same sizes and permissions.
-pub spec fn Memory.has_guests_of(self, before: Memory) -> Bool {
+pub spec fn Memory.keeps_guest_list(self, before: Memory) -> Bool {
   @guests.size == before.guests.size and every slot, guest in before.guests {
     @guests[slot].serial == guest.serial
       and @guests[slot].sharing == guest.sharing
@@ -641,47 +635,62 @@ pub spec fn Memory.has_guests_of(self, before: Memory) -> Bool {
 }
 
 // Whether a page has the same bytes as before, and is empty just if it was.
-pub spec fn Memory.keeps_contents(self, before: Memory, slot: Int, number: Int) -> Bool {
+pub spec fn Memory.keeps_bytes_of_page(self, before: Memory, slot: Int, number: Int) -> Bool {
   @contents(slot, number) == before.contents(slot, number)
     and @is_empty(slot, number) == before.is_empty(slot, number)
 }
 
-pub spec fn Memory.has_contents_of(self, before: Memory) -> Bool {
+// Whether that holds of every page.
+pub spec fn Memory.keeps_bytes_of_all_pages(self, before: Memory) -> Bool {
   every slot: Int {
-    every number: Int { @keeps_contents(before, slot, number) }
+    every number: Int { @keeps_bytes_of_page(before, slot, number) }
   }
 }
 
-// Whether a slot has the same guest as before, with the same bytes and no write forgotten.
-pub spec fn Memory.keeps_guest_memory(self, before: Memory, slot: Int) -> Bool {
+// Whether each of a guest's pages that was marked as written still is.
+pub spec fn Memory.keeps_write_marks_of_guest(self, before: Memory, slot: Int) -> Bool {
+  every number: Int {
+    not before.is_written(slot, number) or @is_written(slot, number)
+  }
+}
+
+// Whether a slot has the same guest as before, with the same size, bytes, empty pages and write
+// marks. Its permission may have changed, and its pages may have been separated.
+pub spec fn Memory.keeps_bytes_and_marks_of_guest(self, before: Memory, slot: Int) -> Bool {
   0 <= slot < min(@guests.size, before.guests.size)
     and @guests[slot].serial == before.guests[slot].serial
     and @guests[slot].pages.size == before.guests[slot].pages.size
-    and @keeps_writes_marked(before, slot)
-    and every number: Int { @keeps_contents(before, slot, number) }
+    and @keeps_write_marks_of_guest(before, slot)
+    and every number: Int { @keeps_bytes_of_page(before, slot, number) }
 }
 
-pub spec fn Memory.keeps_other_guests(self, before: Memory, slot: Int) -> Bool {
-  every other, guest in before.guests {
-    other == slot
-      or (@keeps_guest_memory(before, other)
-        and @guests[other].sharing == guest.sharing
-        and @keeps_progress(before, other))
+// Whether each of a guest's pages is just as many visits from settling as it was.
+pub spec fn Memory.keeps_visits_left_of_guest(self, before: Memory, slot: Int) -> Bool {
+  every number: Int {
+    @visits_left(slot, number) == before.visits_left(slot, number)
   }
 }
 
-pub spec fn Memory.keeps_other_pages(self, before: Memory, slot: Int, number: Int) -> Bool {
-  @keeps_pages_outside(before, slot, number, number + 1)
+// Whether each guest outside `slot` keeps its bytes, write marks, permission and visits left.
+pub spec fn Memory.changes_only_guest(self, before: Memory, slot: Int) -> Bool {
+  every other, guest in before.guests {
+    other == slot
+      or (@keeps_bytes_and_marks_of_guest(before, other)
+        and @guests[other].sharing == guest.sharing
+        and @keeps_visits_left_of_guest(before, other))
+  }
 }
 
-pub spec fn Memory.keeps_pages_outside(
+// Whether the guests are the same, and each page is exactly as it was, apart from those in
+// `first..end` of this guest.
+pub spec fn Memory.changes_only_range(
   self,
   before: Memory,
   slot: Int,
   first: Int,
   end: Int,
 ) -> Bool {
-  @has_guests_of(before) and every s: Int {
+  @keeps_guest_list(before) and every s: Int {
     every n: Int {
       if before.has_page(s, n) and not (s == slot and first <= n < end) {
         identical(@guests[s].pages[n], before.guests[s].pages[n])
@@ -689,4 +698,9 @@ pub spec fn Memory.keeps_pages_outside(
       }
     }
   }
+}
+
+// Whether that holds of a range of one page.
+pub spec fn Memory.changes_only_page(self, before: Memory, slot: Int, number: Int) -> Bool {
+  @changes_only_range(before, slot, number, number + 1)
 }

@@ -82,7 +82,7 @@ pub fn Page.clone(self, edit copies: Copies, may_share: Bool) -> Page {
   }
 
   claim if has_true_checksums(old copies) { has_true_checksums(copies) }
-  claim others_are_untouched(:empty, old copies, result, copies)
+  claim keeps_other_users(:empty, old copies, result, copies)
   claim copies.count == old copies.count and copies.keeps_spots(old copies)
   claim never panics
   claim terminates
@@ -106,7 +106,7 @@ pub fn Page.separate(edit self, edit copies: Copies) {
   claim if (old self).is_written() { @is_written() }
   claim @is_written() or identical(self, old self)
   claim if has_true_checksums(old copies) { has_true_checksums(copies) }
-  claim others_are_untouched(old self, old copies, self, copies)
+  claim keeps_other_users(old self, old copies, self, copies)
   claim held_pages(self, copies)
     == held_pages(old self, old copies) + Int((old self).is_merged_spec(old copies))
   claim copies.count < old copies.count or copies.keeps_spots(old copies)
@@ -130,7 +130,7 @@ pub fn Page.write(edit self, edit copies: Copies, offset: Size, bytes: [u8]) {
       == if offset <= at < offset + bytes.size { bytes[at - offset] } else { before[at] }
   }
 
-  claim others_are_untouched(old self, old copies, self, copies)
+  claim keeps_other_users(old self, old copies, self, copies)
   claim held_pages(self, copies)
     == held_pages(old self, old copies)
       + Int(old self is :empty or (old self).is_merged_spec(old copies))
@@ -155,7 +155,7 @@ pub fn Page.discard(edit self, edit copies: Copies) {
   proved require @is_counted_in(copies)
   claim self is :empty
   claim if has_true_checksums(old copies) { has_true_checksums(copies) }
-  claim others_are_untouched(old self, old copies, self, copies)
+  claim keeps_other_users(old self, old copies, self, copies)
   claim held_pages(self, copies)
     == held_pages(old self, old copies)
       - Int(old self is not :empty and not (old self).is_merged_spec(old copies))
@@ -197,7 +197,7 @@ pub fn Page.visit(edit self, edit copies: Copies, budget: Int, start: Spot = Spo
 
   claim if budget >= search_work { result.outcome is not :over_budget }
   claim if budget >= max_search_work { result.outcome is not :paused(_) }
-  claim others_are_untouched(old self, old copies, self, copies)
+  claim keeps_other_users(old self, old copies, self, copies)
   claim held_pages(self, copies)
     == held_pages(old self, old copies) - Int(result.outcome is :merged)
   claim never panics
@@ -345,7 +345,7 @@ pub spec fn merges_ended(pages: [Page], copies: Copies) -> Int {
 pub spec fn held_pages(page: Page, copies: Copies) -> Int { Int(page is :own(_)) + copies.count }
 
 // Across a change to one page, each copy keeps its other users, and its bytes if it has any such.
-pub spec fn others_are_untouched(
+pub spec fn keeps_other_users(
   page: Page,
   copies: Copies,
   new_page: Page,

@@ -208,7 +208,7 @@ pub fn Host.add_guest(
       and @has_guest(result)
       and @size_of(result) == page_count * page_size
       and @allows_sharing(result) == (sharing is :allowed)
-      and @memory.keeps_other_guests(old @memory, result.slot)
+      and @memory.changes_only_guest(old @memory, result.slot)
   }
 
   claim if succeeds {
@@ -331,13 +331,13 @@ pub fn Host.set_sharing(edit self, id: GuestId, sharing: Sharing) fails Problem 
 
   claim if fails { identical(self, old self) }
   claim if succeeds { @allows_sharing(id) == (sharing is :allowed) }
-  claim @keeps_bytes(old self, id) and @memory.keeps_writes_marked(old @memory, id.slot)
+  claim @keeps_bytes(old self, id) and @memory.keeps_write_marks_of_guest(old @memory, id.slot)
   claim @keeps_empty_pages(old self, id)
   claim every other: GuestId { other == id or @keeps(old self, other) }
   claim @memory.counts_losses_as_dropped(old @memory)
   claim if sharing is :allowed {
     @memory.saved_pages() == (old @memory).saved_pages()
-      and @memory.keeps_progress(old @memory, id.slot)
+      and @memory.keeps_visits_left_of_guest(old @memory, id.slot)
   }
 
   claim never panics
@@ -401,7 +401,7 @@ pub fn Host.write(edit self, id: GuestId, address: Int, bytes: [u8]) fails Probl
   claim @memory.counts_losses_as_undone(old @memory)
 
   // A page that it doesn't write to stays empty if it was, and its merge isn't put off.
-  claim @keeps_progress_outside(old self, id, address, bytes.size)
+  claim @keeps_visits_left_of_unwritten_pages(old self, id, address, bytes.size)
 
   // However guests write between steps, they can't keep a pass from ending.
   claim @left_in_pass() <= (old self).left_in_pass()
@@ -513,13 +513,13 @@ pub fn Host.scan(edit self, budget: Budget = default_budget) -> Step {
     @keeps_bytes(old self, id) and @keeps_empty_pages(old self, id)
   }
 
-  claim @memory.has_guests_of(old @memory) and @memory.has_contents_of(old @memory)
+  claim @memory.keeps_guest_list(old @memory) and @memory.keeps_bytes_of_all_pages(old @memory)
 
   // A page that was written since its last visit still has its own bytes.
   claim @has_merged_no_written_page(old self)
 
   // One that the step didn't reach is still marked as written.
-  claim @keeps_writes_marked_outside(old self, @end_of(old self, result))
+  claim @keeps_write_marks_of_unreached_pages(old self, @end_of(old self, result))
 
   // A pass lasts from its first step to its last, and visits no guest that came in between.
   claim @pass == if result.finished_pass { none } else { some((old self).current_pass()) }
@@ -777,16 +777,18 @@ pub spec fn Host.are_twins(self, id: GuestId, address: Int, other: GuestId, at: 
     and @page_at(id, address) == @page_at(other, at)
 }
 
+// Whether a guest reads the same at every address as it did before.
 pub spec fn Host.keeps_bytes(self, before: Host, id: GuestId) -> Bool {
   every address: Int { @byte(id, address) == before.byte(id, address) }
 }
 
+// Whether just the same pages of a guest are empty as before.
 pub spec fn Host.keeps_empty_pages(self, before: Host, id: GuestId) -> Bool {
   every address: Int { @is_empty(id, address) == before.is_empty(id, address) }
 }
 
-// Whether a guest is still there, with the same bytes, empty pages and permission, no write
-// forgotten and no merge put off.
+// Whether a call left a whole guest alone. It's there just if it was, with the same bytes, empty
+// pages and permission, no write mark lost and no merge put off.
 pub spec fn Host.keeps(self, before: Host, id: GuestId) -> Bool {
   @has_guest(id) == before.has_guest(id)
     and @keeps_bytes(before, id)
@@ -798,10 +800,11 @@ pub spec fn Host.keeps(self, before: Host, id: GuestId) -> Bool {
     }
 }
 
+// Whether the range holds `bytes` and is marked as written, and every other byte is as it was.
 pub spec fn Host.is_after_write(self, before: Host, id: GuestId, start: Int, bytes: [u8]) -> Bool {
-  @memory.has_guests_of(before.memory)
-    and @memory.keeps_other_guests(before.memory, id.slot)
-    and @memory.keeps_writes_marked(before.memory, id.slot)
+  @memory.keeps_guest_list(before.memory)
+    and @memory.changes_only_guest(before.memory, id.slot)
+    and @memory.keeps_write_marks_of_guest(before.memory, id.slot)
     and every address: Int {
       if start <= address < start + bytes.size {
         @byte(id, address) == bytes[address - start] and @is_written(id, address)
@@ -814,7 +817,7 @@ pub spec fn Host.is_after_write(self, before: Host, id: GuestId, start: Int, byt
 // Whether the pages wholly inside a range are empty, and the guest's others have the same bytes and
 // are as close to merging.
 pub spec fn Host.is_after_discard(self, before: Host, id: GuestId, start: Int, size: Int) -> Bool {
-  @memory.has_guests_of(before.memory) and every address in 0..before.size_of(id) {
+  @memory.keeps_guest_list(before.memory) and every address in 0..before.size_of(id) {
     page_start = address - address % page_size
     if start <= page_start and page_start + page_size <= start + size {
       @is_empty(id, address) and @byte(id, address) == 0
@@ -833,11 +836,11 @@ spec fn Host.is_partway_through(self, before: Host, step: Step) -> Bool {
   guests = before.memory.guests
   moved = pass.ahead_of(before.cursor, guests) - pass.ahead_of(@cursor, @memory.guests)
   @pass == pass
-    and @memory.has_guests_of(before.memory)
-    and @memory.has_contents_of(before.memory)
+    and @memory.keeps_guest_list(before.memory)
+    and @memory.keeps_bytes_of_all_pages(before.memory)
     and @memory.has_merged(before.memory, step.merged)
     and @has_merged_no_written_page(before)
-    and @keeps_writes_marked_outside(before, @cursor)
+    and @keeps_write_marks_of_unreached_pages(before, @cursor)
     and @has_skipped_no_page(before)
     and @memory.copies.count - before.memory.copies.count <= moved
     // Even with no limit on its budget, a step is too short for its counts to overflow.
@@ -887,6 +890,7 @@ spec fn Host.page_passes_left(self, slot: Int, number: Int) -> Int {
   if is_ahead { visits } else { visits + 1 }
 }
 
+// Whether no page that may be shared is more passes from settling than it was.
 spec fn Host.has_skipped_no_page(self, before: Host) -> Bool {
   every slot, guest in before.memory.guests {
     every number: Int {
@@ -896,7 +900,9 @@ spec fn Host.has_skipped_no_page(self, before: Host) -> Bool {
   }
 }
 
-spec fn Host.keeps_progress_outside(
+// Whether each of a guest's pages that a write doesn't touch is as many visits from settling as it
+// was, and is empty just if it was.
+spec fn Host.keeps_visits_left_of_unwritten_pages(
   self,
   before: Host,
   id: GuestId,
@@ -911,6 +917,7 @@ spec fn Host.keeps_progress_outside(
   }
 }
 
+// Whether each page that was marked as written still has its own bytes.
 spec fn Host.has_merged_no_written_page(self, before: Host) -> Bool {
   every slot: Int {
     every number: Int {
@@ -922,7 +929,7 @@ spec fn Host.has_merged_no_written_page(self, before: Host) -> Bool {
 }
 
 // Whether written pages are still marked, apart from those between the old cursor and `end`.
-spec fn Host.keeps_writes_marked_outside(self, before: Host, end: Cursor) -> Bool {
+spec fn Host.keeps_write_marks_of_unreached_pages(self, before: Host, end: Cursor) -> Bool {
   every slot: Int {
     every number: Int {
       was_reached =

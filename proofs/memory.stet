@@ -52,7 +52,7 @@ pub proof fn one_more_is_separated(
 ) {
   require start.has_page(slot, number), 0 <= first <= number
   require before.has_separated(start, slot, first, number)
-  require after.keeps_other_pages(before, slot, number), after.has_left_copy(before, slot, number)
+  require after.changes_only_page(before, slot, number), after.has_left_copy(before, slot, number)
   claim after.has_separated(start, slot, first, number + 1)
   claim start.merges_ended(slot, first, number + 1)
     == start.merges_ended(slot, first, number) + Int(before.is_merged_spec(slot, number))
