@@ -230,7 +230,8 @@ its bookkeeping, or about when a freed page goes back to the operating system.
   than its limit.
 - **A removed guest's id stays dead.** Every later call with it fails, and no new guest gets it.
 
-The claims are at the top of each function in pagemerge.stet, and the lemmas are in proofs/.
+The claims are at the top of each function in pagemerge.stet and scanner.stet, and the lemmas are in
+proofs/.
 
 ## What's only tested
 - That a pass takes exactly the same steps, whether or not guests are started during it. The test

@@ -1,16 +1,18 @@
 // Finds identical pages among running guests, merges the ones that have stopped changing, and
 // separates them again on a write.
 //
-// A Host holds the guests' simulated memory. Call `scan` between their reads and writes.
+// A Host holds the guests' simulated memory. Call `scan` between their reads and writes. That
+// call is in scanner.stet, and the terms that the claims use are in definitions.stet.
 
 pub module
 
-part proofs/pagemerge
+part definitions, scanner, proofs/pagemerge
 
 import ./copies
 import ./counter
 import ./memory { Memory }
 import ./page
+import ./position { Cursor, Pass }
 import ./tree
 
 // The one panic that the claims allow can't be used for anything else.
@@ -99,17 +101,6 @@ pub fn Stats.saved_bytes(self) -> Int {
   claim result == (@guest_pages - @empty_pages - @resident_pages) * 4096
 
   @saved_pages() * page_size
-}
-
-// The page that the scanner visits next.
-type Cursor { slot: Size = 0, page: Size = 0 }
-
-// A pass covers the guests that were there at its first step. A later guest is in a later slot, or
-// in a removed guest's with a later serial.
-type Pass { slot_count: Size, next_serial: Size }
-
-fn Pass.covers(self, guest: memory.Guest) -> Bool {
-  guest.serial is some(serial) and serial < @next_serial
 }
 
 // It's unique so that gigabytes of memory are never copied by accident.
@@ -504,116 +495,6 @@ pub fn Host.is_merged(self, id: GuestId, address: Int) -> Bool fails Problem {
   @memory.is_merged(id.slot, address / page_size)
 }
 
-// Visits pages from where the last step stopped, until the budget is spent or the pass ends. A step
-// never starts a second pass, so guests get to run between any two visits to a page. A guest that
-// was added or cloned since the pass's first step waits for the next pass.
-pub fn Host.scan(edit self, budget: Budget = default_budget) -> Step {
-  // No guest reads different bytes because of a merge.
-  claim every id: GuestId {
-    @keeps_bytes(old self, id) and @keeps_empty_pages(old self, id)
-  }
-
-  claim @memory.keeps_guest_list(old @memory) and @memory.keeps_bytes_of_all_pages(old @memory)
-
-  // A page that was written since its last visit still has its own bytes.
-  claim @has_merged_no_written_page(old self)
-
-  // One that the step didn't reach is still marked as written.
-  claim @keeps_write_marks_of_unreached_pages(old self, @end_of(old self, result))
-
-  // A pass lasts from its first step to its last, and visits no guest that came in between.
-  claim @pass == if result.finished_pass { none } else { some((old self).current_pass()) }
-  claim before Memory.visit(memory, slot, _, _) {
-    slot < memory.guests.size and (old self).current_pass().covers(memory.guests[slot])
-  }
-
-  // Each merge that it reports frees a page, and is added to the total.
-  claim @memory.has_merged(old @memory, result.merged)
-
-  // Every pass brings each page that may be shared closer to settling, and every step brings the
-  // end of its pass closer. proved.stet goes on to show that twins merge.
-  claim every id: GuestId {
-    every address: Int {
-      if @allows_sharing(id) {
-        @passes_left(id, address)
-          <= max((old self).passes_left(id, address) - Int(result.finished_pass), 0)
-      }
-    }
-  }
-
-  claim result.finished_pass or @left_in_pass() < (old self).left_in_pass()
-
-  // A step keeps to its budget.
-  claim result.work <= budget
-  claim never allocates
-
-  // It reports the work that it did: 1 for each page that it looked at or guest that it left, and
-  // 64 for each checksum, walk and comparison.
-  claim result.work
-    == Memory.visit.calls.size
-      + (@end_of(old self, result).slot - old @cursor.slot)
-      + 64 * page.page_work_calls()
-
-  claim never uses tree.Tree.seek except [copies.Copies.search]
-
-  // This much pays for any search, however many checksums collide, so it always moves the cursor.
-  claim if budget >= 2945 {
-    result.finished_pass or (old @cursor).is_before(@cursor.slot, @cursor.page)
-  }
-
-  claim never panics except [counter.is_full]
-  claim terminates
-
-  pass = @current_pass()
-  @pass = pass
-
-  var step = Step {}
-  while @cursor.slot < pass.slot_count {
-    invariant @is_partway_through(old self, step) and step.work <= budget
-    invariant step.work
-      == Memory.visit.calls.size + (@cursor.slot - old @cursor.slot) + 64 * page.page_work_calls()
-    decreases pass.slot_count - @cursor.slot
-
-    guest = @memory.guests[@cursor.slot]
-    end = if pass.covers(guest) and guest.sharing is :allowed { guest.pages.size } else { 0 }
-    spec slot = @cursor.slot
-    while @cursor.page < end {
-      invariant @is_partway_through(old self, step) and step.work <= budget and @cursor.slot == slot
-      invariant step.work
-        == Memory.visit.calls.size + (@cursor.slot - old @cursor.slot) + 64 * page.page_work_calls()
-      decreases end - @cursor.page
-
-      proof pages_passed_are_few(old @memory, @cursor)
-
-      if step.work == budget { return step }
-      spec before = @memory
-      visit = @memory.visit(@cursor.slot, @cursor.page, budget - step.work)
-      prove pass.ahead_of(@cursor, @memory.guests) == pass.ahead_of(@cursor, before.guests)
-      step.work += visit.work
-      match visit.outcome {
-        :merged => step.merged += 1
-        :changing => step.changing += 1
-        :empty | :already_settled | :no_twin => {}
-        :over_budget | :paused(_) => return step
-      }
-
-      step.pages += 1
-      @cursor.page += 1
-    }
-
-    proof pages_passed_are_few(old @memory, @cursor)
-
-    if step.work == budget { return step }
-    @cursor = Cursor { slot: @cursor.slot + 1 }
-    step.work += page.look_work
-  }
-
-  @pass = none
-  @cursor = Cursor {}
-  step.finished_pass = true
-  step
-}
-
 pub fn Host.stats(self) -> Stats {
   claim result.guest_pages == @memory.guests.sum(guest => guest.pages.size)
   claim result.resident_pages == memory.own_pages(@memory.guests) + @memory.copies.count
@@ -637,11 +518,6 @@ pub fn Host.stats(self) -> Stats {
   }
 }
 
-// Returns the pass that's under way, or else the one that a step would begin now.
-fn Host.current_pass(self) -> Pass {
-  @pass else Pass { slot_count: @memory.guests.size, next_serial: @next_serial }
-}
-
 fn Host.slot_of(self, id: GuestId) -> Size fails Problem {
   if @memory.guests.get(id.slot) is some(guest) and guest.serial == id.serial { return id.slot }
   fail :no_such_guest
@@ -662,279 +538,4 @@ inline fn Host.check_room(self, needed: fn() -> Int) fails Problem {
 fn first_piece(address: Size, size: Size) -> (Size, Size, Size) {
   offset = address % page_size
   (address / page_size, offset, min(size, page_size - offset))
-}
-
-// The claims are written in terms of these definitions, which are never compiled.
-
-pub spec fn Host.has_guest(self, id: GuestId) -> Bool {
-  id.slot < @memory.guests.size and @memory.guests[id.slot].serial == id.serial
-}
-
-// Whether an id names no guest, and can't be given to a new one.
-pub spec fn Host.is_dead(self, id: GuestId) -> Bool {
-  id.serial < @next_serial and not @has_guest(id)
-}
-
-pub spec fn Host.allows_sharing(self, id: GuestId) -> Bool {
-  @has_guest(id) and @memory.guests[id.slot].sharing is :allowed
-}
-
-pub spec fn Host.size_of(self, id: GuestId) -> Int {
-  if @has_guest(id) { @memory.guests[id.slot].pages.size * page_size } else { 0 }
-}
-
-pub spec fn Host.has_range(self, id: GuestId, address: Int, size: Int) -> Bool {
-  @has_guest(id) and 0 <= address and address + size <= @size_of(id)
-}
-
-pub spec fn Host.has_room_for(self, pages: Int) -> Bool {
-  if @limit is some(limit) { @memory.held_pages() + pages <= limit } else { true }
-}
-
-pub spec fn Host.has_grown_by(self, before: Host, pages: Int) -> Bool {
-  @memory.held_pages() == before.memory.held_pages() + pages
-}
-
-// How many more pages of memory are held after this write, whatever the limit is. The "cost" in
-// this name is pages, and not the scanner's work.
-pub spec fn Host.cost_of_writing(self, id: GuestId, address: Int, size: Int) -> Int {
-  if size == 0 { return 0 }
-  @memory.pages_to_write(id.slot, address / page_size, (address + size - 1) / page_size + 1)
-}
-
-// The byte that a guest would read, or none if it has no such address.
-pub spec fn Host.byte(self, id: GuestId, address: Int) -> u8? {
-  if not @has_range(id, address, 1) { return none }
-  try @memory.contents(id.slot, address / page_size).get(address % page_size)
-}
-
-// Whether the page at this address was written since its last visit.
-pub spec fn Host.is_written(self, id: GuestId, address: Int) -> Bool {
-  @has_range(id, address, 1) and @memory.is_written(id.slot, address / page_size)
-}
-
-pub spec fn Host.is_empty(self, id: GuestId, address: Int) -> Bool {
-  @has_range(id, address, 1) and @memory.is_empty(id.slot, address / page_size)
-}
-
-// Whether the page at this address is merged, or needs nothing more from the scanner to be joined.
-pub spec fn Host.is_settled(self, id: GuestId, address: Int) -> Bool {
-  @has_twin(id, address)
-    or (@has_range(id, address, 1)
-      and not @is_empty(id, address)
-      and @passes_left(id, address) == 0)
-}
-
-// Whether the page at this address is merged now, as `is_merged` reports. Despite the name, it
-// isn't enough that it has a twin, which is a page that it could be merged with. For that, see
-// `are_twins`.
-pub spec fn Host.has_twin(self, id: GuestId, address: Int) -> Bool {
-  @has_range(id, address, 1) and @memory.is_merged_spec(id.slot, address / page_size)
-}
-
-// Whether two addresses are in different pages, which point at one copy.
-pub spec fn Host.shares_copy(self, id: GuestId, address: Int, other: GuestId, at: Int) -> Bool {
-  @has_range(id, address, 1)
-    and @has_range(other, at, 1)
-    and @memory.shares_copy(id.slot, address / page_size, other.slot, at / page_size)
-}
-
-// The most passes that can end before this page has settled, if it's left alone and may be shared.
-pub spec fn Host.passes_left(self, id: GuestId, address: Int) -> Int {
-  claim 0 <= result <= 19
-
-  if @has_range(id, address, 1) { @page_passes_left(id.slot, address / page_size) } else { 0 }
-}
-
-pub spec fn Host.is_in_pass(self) -> Bool { @pass is not none }
-
-pub spec fn Host.waits_for_next_pass(self, id: GuestId) -> Bool {
-  @has_guest(id) and not @current_pass().covers(@memory.guests[id.slot])
-}
-
-// A limit on the steps that can go by before the one that ends this pass. Each page or guest that's
-// ahead may need a search of every level, and may add a copy that later restarts another search.
-pub spec fn Host.left_in_pass(self) -> Int {
-  claim result >= 0
-
-  ahead = @current_pass().ahead_of(@cursor, @memory.guests)
-  ahead * (1 + 2 * tree.max_height) + @memory.comparisons_left(@cursor.slot, @cursor.page)
-}
-
-pub spec fn Host.page_at(self, id: GuestId, address: Int) -> [u8] {
-  if @has_range(id, address, 1) { @memory.contents(id.slot, address / page_size) } else { [] }
-}
-
-// Whether two addresses are in different pages that could be merged, or already are: they have
-// equal bytes, and both may be shared. An empty page is nobody's twin.
-pub spec fn Host.are_twins(self, id: GuestId, address: Int, other: GuestId, at: Int) -> Bool {
-  @has_range(id, address, 1)
-    and @has_range(other, at, 1)
-    and @allows_sharing(id)
-    and @allows_sharing(other)
-    and not (@is_empty(id, address) or @is_empty(other, at))
-    and not (id == other and address / page_size == at / page_size)
-    and @page_at(id, address) == @page_at(other, at)
-}
-
-// Whether a guest reads the same at every address as it did before.
-pub spec fn Host.keeps_bytes(self, before: Host, id: GuestId) -> Bool {
-  every address: Int { @byte(id, address) == before.byte(id, address) }
-}
-
-// Whether just the same pages of a guest are empty as before.
-pub spec fn Host.keeps_empty_pages(self, before: Host, id: GuestId) -> Bool {
-  every address: Int { @is_empty(id, address) == before.is_empty(id, address) }
-}
-
-// Whether a call left a whole guest alone. It's there just if it was, with the same bytes, empty
-// pages and permission, no write mark lost and no merge put off.
-pub spec fn Host.keeps(self, before: Host, id: GuestId) -> Bool {
-  @has_guest(id) == before.has_guest(id)
-    and @keeps_bytes(before, id)
-    and @keeps_empty_pages(before, id)
-    and @allows_sharing(id) == before.allows_sharing(id)
-    and every address: Int {
-      (not before.is_written(id, address) or @is_written(id, address))
-        and @passes_left(id, address) == before.passes_left(id, address)
-    }
-}
-
-// Whether the range holds `bytes` and is marked as written, and every other byte is as it was.
-pub spec fn Host.is_after_write(self, before: Host, id: GuestId, start: Int, bytes: [u8]) -> Bool {
-  @memory.keeps_guest_list(before.memory)
-    and @memory.changes_only_guest(before.memory, id.slot)
-    and @memory.keeps_write_marks_of_guest(before.memory, id.slot)
-    and every address: Int {
-      if start <= address < start + bytes.size {
-        @byte(id, address) == bytes[address - start] and @is_written(id, address)
-      } else {
-        @byte(id, address) == before.byte(id, address)
-      }
-    }
-}
-
-// Whether the pages wholly inside a range are empty, and the guest's others have the same bytes and
-// are as close to merging.
-pub spec fn Host.is_after_discard(self, before: Host, id: GuestId, start: Int, size: Int) -> Bool {
-  @memory.keeps_guest_list(before.memory) and every address in 0..before.size_of(id) {
-    page_start = address - address % page_size
-    if start <= page_start and page_start + page_size <= start + size {
-      @is_empty(id, address) and @byte(id, address) == 0
-    } else {
-      @byte(id, address) == before.byte(id, address)
-        and @is_empty(id, address) == before.is_empty(id, address)
-        and @is_written(id, address) == before.is_written(id, address)
-        and @passes_left(id, address) == before.passes_left(id, address)
-    }
-  }
-}
-
-// What holds between any two visits of a step that began with the Host as `before`.
-spec fn Host.is_partway_through(self, before: Host, step: Step) -> Bool {
-  pass = before.current_pass()
-  guests = before.memory.guests
-  moved = pass.ahead_of(before.cursor, guests) - pass.ahead_of(@cursor, @memory.guests)
-  @pass == pass
-    and @memory.keeps_guest_list(before.memory)
-    and @memory.keeps_bytes_of_all_pages(before.memory)
-    and @memory.has_merged(before.memory, step.merged)
-    and @has_merged_no_written_page(before)
-    and @keeps_write_marks_of_unreached_pages(before, @cursor)
-    and @has_skipped_no_page(before)
-    and @memory.copies.count - before.memory.copies.count <= moved
-    // Even with no limit on its budget, a step is too short for its counts to overflow.
-    and step.merged + step.changing <= step.pages <= @cursor.pages_passed(guests)
-    and step.work <= @cursor.slot + step.pages * page.max_search_work
-    and if step.work == 0 {
-      identical(@memory, before.memory) and @cursor == before.cursor
-    } else {
-      before.cursor.is_before(@cursor.slot, @cursor.page) and moved > 0
-    }
-}
-
-// Where the latest step stopped, before any return to the start.
-spec fn Host.end_of(self, before: Host, step: Step) -> Cursor {
-  if step.finished_pass { Cursor { slot: before.current_pass().slot_count } } else { @cursor }
-}
-
-spec fn Cursor.is_before(self, slot: Int, number: Int) -> Bool {
-  @slot < slot or (@slot == slot and @page < number)
-}
-
-spec fn Cursor.pages_passed(self, guests: [memory.Guest]) -> Int {
-  guests[..min(@slot, guests.size)].sum(guest => guest.pages.size)
-    + if @slot < guests.size { min(@page, guests[@slot].pages.size) } else { 0 }
-}
-
-spec fn Pass.pages_of(self, guest: memory.Guest) -> Int {
-  if @covers(guest) { guest.pages.size } else { 0 }
-}
-
-// The slots that the pass has yet to leave, and the pages that it may yet look at.
-spec fn Pass.ahead_of(self, cursor: Cursor, guests: [memory.Guest]) -> Int {
-  claim result >= 0
-
-  if not cursor.slot < @slot_count <= guests.size { return 0 }
-  @slot_count
-    - cursor.slot
-    + max(@pages_of(guests[cursor.slot]) - cursor.page, 0)
-    + guests[cursor.slot + 1..@slot_count].sum(guest => @pages_of(guest))
-}
-
-// A page gets no visit in the pass that's under way if it's behind the cursor, or came too late.
-spec fn Host.page_passes_left(self, slot: Int, number: Int) -> Int {
-  visits = @memory.visits_left(slot, number)
-  if visits == 0 { return 0 }
-  is_ahead = @cursor.is_before(slot, number + 1) and @current_pass().covers(@memory.guests[slot])
-  if is_ahead { visits } else { visits + 1 }
-}
-
-// Whether no page that may be shared is more passes from settling than it was.
-spec fn Host.has_skipped_no_page(self, before: Host) -> Bool {
-  every slot, guest in before.memory.guests {
-    every number: Int {
-      guest.sharing is :refused
-        or @page_passes_left(slot, number) <= before.page_passes_left(slot, number)
-    }
-  }
-}
-
-// Whether each of a guest's pages that a write doesn't touch is as many visits from settling as it
-// was, and is empty just if it was.
-spec fn Host.keeps_visits_left_of_unwritten_pages(
-  self,
-  before: Host,
-  id: GuestId,
-  start: Int,
-  size: Int,
-) -> Bool {
-  every number: Int {
-    is_in_range = start < (number + 1) * page_size and number * page_size < start + size
-    is_in_range
-      or (@memory.visits_left(id.slot, number) == before.memory.visits_left(id.slot, number)
-        and @memory.is_empty(id.slot, number) == before.memory.is_empty(id.slot, number))
-  }
-}
-
-// Whether each page that was marked as written still has its own bytes.
-spec fn Host.has_merged_no_written_page(self, before: Host) -> Bool {
-  every slot: Int {
-    every number: Int {
-      if before.memory.is_written(slot, number) {
-        @memory.has_page(slot, number) and @memory.guests[slot].pages[number] is :own(_)
-      }
-    }
-  }
-}
-
-// Whether written pages are still marked, apart from those between the old cursor and `end`.
-spec fn Host.keeps_write_marks_of_unreached_pages(self, before: Host, end: Cursor) -> Bool {
-  every slot: Int {
-    every number: Int {
-      was_reached =
-        before.cursor.is_before(slot, number + 1) and not end.is_before(slot, number + 1)
-      was_reached or not before.memory.is_written(slot, number) or @memory.is_written(slot, number)
-    }
-  }
 }
