@@ -219,11 +219,10 @@ pub fn Host.add_guest(
   claim never panics except [counter.is_full]
   claim terminates
 
-  if page_count > max_pages - @memory.page_count { fail :too_many_pages }
+  @check_page_count(page_count)
   if backing is :full { @check_room(() => page_count) }
 
-  serial = @next_serial
-  @next_serial = counter.one_more(serial)
+  serial = @take_serial()
   GuestId { slot: @memory.add_guest(serial, page_count, sharing, backing), serial }
 }
 
@@ -287,11 +286,10 @@ pub fn Host.clone_guest(edit self, source: GuestId, sharing: Sharing) -> GuestId
   claim terminates
 
   slot = @slot_of(source)
-  if @memory.guests[slot].pages.size > max_pages - @memory.page_count { fail :too_many_pages }
+  @check_page_count(@memory.guests[slot].pages.size)
   @check_room(() => @memory.count_pages_to_clone(slot, sharing))
 
-  serial = @next_serial
-  @next_serial = counter.one_more(serial)
+  serial = @take_serial()
   GuestId { slot: @memory.clone_guest(slot, serial, sharing), serial }
 }
 
@@ -518,6 +516,13 @@ pub fn Host.stats(self) -> Stats {
   }
 }
 
+// Returns a serial that no guest has had.
+fn Host.take_serial(edit self) -> Size {
+  serial = @next_serial
+  @next_serial = counter.one_more(serial)
+  serial
+}
+
 fn Host.slot_of(self, id: GuestId) -> Size fails Problem {
   if @memory.guests.get(id.slot) is some(guest) and guest.serial == id.serial { return id.slot }
   fail :no_such_guest
@@ -526,6 +531,11 @@ fn Host.slot_of(self, id: GuestId) -> Size fails Problem {
 fn Host.check_range(self, id: GuestId, address: Int, size: Int) fails Problem {
   end = @memory_size(id)
   if size < 0 or not 0 <= address <= end - size { fail :out_of_range }
+}
+
+// Checks that a new guest of this size wouldn't give the Host more pages than it can number.
+fn Host.check_page_count(self, page_count: PageCount) fails Problem {
+  if page_count > max_pages - @memory.page_count { fail :too_many_pages }
 }
 
 // The pages that a call needs are only counted if there's a limit. It's inline so that a write
