@@ -107,6 +107,11 @@ pub spec fn Host.left_in_pass(self) -> Int {
   ahead * (1 + 2 * tree.max_height) + @memory.comparisons_left(@cursor.slot, @cursor.page)
 }
 
+// Whether the pass that's under way, or else the next one, is no further from its end than it was.
+spec fn Host.prolongs_no_pass(self, before: Host) -> Bool {
+  @left_in_pass() <= before.left_in_pass()
+}
+
 pub spec fn Host.page_at(self, id: GuestId, address: Int) -> [u8] {
   if @has_range(id, address, 1) { @memory.contents(id.slot, address / page_size) } else { [] }
 }

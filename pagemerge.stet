@@ -121,7 +121,11 @@ pub unique type Host {
   claim every pub method except [scan] { @pass == old @pass and @cursor == old @cursor }
   // Each step brings the end of its pass closer, and no call puts it off, so every pass ends.
   claim every pub method except [scan] {
-    if (old self).is_in_pass() { @left_in_pass() <= (old self).left_in_pass() }
+    if (old self).is_in_pass() { @prolongs_no_pass(old self) }
+  }
+  // Between passes, only a new guest makes the next one longer.
+  claim every pub method except [scan, add_guest, clone_guest] {
+    if not (old self).is_in_pass() { @prolongs_no_pass(old self) }
   }
   claim if @pass is some(pass) {
     @cursor.slot <= pass.slot_count <= @memory.guests.size and pass.next_serial <= @next_serial
@@ -392,9 +396,6 @@ pub fn Host.write(edit self, id: GuestId, address: Int, bytes: [u8]) fails Probl
   // A page that it doesn't write to stays empty if it was, and its merge isn't put off.
   claim @keeps_visits_left_of_unwritten_pages(old self, id, address, bytes.size)
 
-  // However guests write between steps, they can't keep a pass from ending.
-  claim @left_in_pass() <= (old self).left_in_pass()
-
   // A write inside one page undoes a merge just if that page was merged.
   claim if succeeds and 0 < bytes.size <= page_size - address % page_size {
     @memory.merges_undone == old @memory.merges_undone + Int((old self).has_twin(id, address))
@@ -456,9 +457,6 @@ pub fn Host.discard(edit self, id: GuestId, address: Int, size: Int) -> Size fai
 
   claim every other: GuestId { other == id or @keeps(old self, other) }
   claim @memory.counts_losses_as_dropped(old @memory)
-
-  // However guests discard between steps, they can't keep a pass from ending.
-  claim @left_in_pass() <= (old self).left_in_pass()
   claim never panics
   claim terminates
 
