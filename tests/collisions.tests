@@ -1,5 +1,5 @@
 // A guest can choose pages whose checksums collide, since the checksum is no secret.
-import pagemerge { GuestId, Host, min_budget, page_size }
+import pagemerge { GuestId, Host, Step, min_budget, page_size }
 import xxh
 import ./helpers { add_lettered_guest, bytes_at, colliding_page, picture, run_passes }
 
@@ -69,4 +69,36 @@ test "the default budget pays for the longest search that there can be" {
 
   expect fewest_nodes[46] > pagemerge.max_pages
   expect pagemerge.default_budget >= min_budget + 44 * 64
+}
+
+// Returns the steps that find a twin for each of 20 colliding pages, after a guest that held 20
+// others has gone. They show the shape of the tree. The pages in `first` are discarded beforehand.
+fn steps_after_removal(first: [Int]) -> List<Step> {
+  var host = Host.new()
+  gone = host.add_guest(20, :allowed)
+  stays = host.add_guest(20, :allowed)
+  for number in 0..20 {
+    // The two guests' pages alternate in the tree.
+    host.write(gone, number * page_size, colliding_page(u64(2 * number)))
+    host.write(stays, number * page_size, colliding_page(u64(2 * number + 1)))
+  }
+
+  run_passes(edit host, 2)
+  for number in first { _ = host.discard(gone, number * page_size, page_size) }
+  host.remove_guest(gone)
+
+  host.set_sharing(host.clone_guest(stays, :refused), :allowed)
+  run_passes(edit host, 1)
+  var steps = List<Step>()
+  loop {
+    step = host.scan(min_budget)
+    steps.push(step)
+    if step.finished_pass { return steps }
+  }
+}
+
+test "a removed guest's pages leave the tree last to first, which the work of a search can show" {
+  in_order = List.filled_by(20, number => number)
+  expect steps_after_removal([]) == steps_after_removal(in_order.reversed())
+  expect steps_after_removal([]) != steps_after_removal(in_order)
 }
