@@ -26,6 +26,9 @@ pub data Guest { serial: Size?, sharing: Sharing, pages: List<Page> }
 // it, busy guests could keep it from ever ending.
 type PausedSearch { slot: Size, number: Size, spot: Spot }
 
+// The changes that take a page off its copy. Only a guest's last page can be removed.
+type Change = write(Size, [u8]) | separate | discard | remove
+
 pub type Memory {
   pub readonly guests: List<Guest> = [],
   pub readonly copies: Copies = Copies.new(),
@@ -177,6 +180,7 @@ pub fn Memory.remove_guest(edit self, slot: Size) {
   claim never panics
   claim terminates
 
+  // Another order would leave another shape of tree, and so change the work of later searches.
   while not @guests[slot].pages.is_empty() {
     decreases @guests[slot].pages.size
 
@@ -195,18 +199,7 @@ fn Memory.drop_last_page(edit self, slot: Size) {
   claim never panics
   claim terminates
 
-  prove @guests[slot].pages[@guests[slot].pages.size - 1].is_counted_in(@copies)
-  last = @guests[slot].pages.pop() else panic("the guest has a page")
-  if last.is_merged(@copies) { @merges_dropped += 1 }
-  if last.is_last_user(@copies) { @paused = none }
-  if last is :settled(id) { _ = @copies.release(id) }
-  if last is :empty { @empty_count -= 1 }
-  @page_count -= 1
-  prove every id: CopyId {
-    @copies.user_count(id) == 0 or @copies.contents(id) == (old @copies).contents(id)
-  }
-
-  proof all_are_counted(@guests, @copies)
+  @change_page(slot, @guests[slot].pages.size - 1, :remove)
 }
 
 // Makes the pages in `first..end` empty.
@@ -230,15 +223,7 @@ fn Memory.discard_page(edit self, slot: Size, number: Size) {
   claim never panics
   claim terminates
 
-  if @is_merged(slot, number) { @merges_dropped += 1 }
-  if @guests[slot].pages[number] is not :empty { @empty_count += 1 }
-  if @guests[slot].pages[number].is_last_user(@copies) { @paused = none }
-  @guests[slot].pages[number].discard(edit @copies)
-  prove every id: CopyId {
-    @copies.user_count(id) == 0 or @copies.contents(id) == (old @copies).contents(id)
-  }
-
-  proof all_are_counted(@guests, @copies)
+  @change_page(slot, number, :discard)
 }
 
 pub fn Memory.set_sharing(edit self, slot: Size, sharing: Sharing) {
@@ -287,9 +272,7 @@ fn Memory.separate(edit self, slot: Size, number: Size) {
   claim never panics
   claim terminates
 
-  if @is_merged(slot, number) { @merges_dropped += 1 }
-  if @guests[slot].pages[number].is_last_user(@copies) { @paused = none }
-  @guests[slot].pages[number].separate(edit @copies)
+  @change_page(slot, number, :separate)
 }
 
 pub fn Memory.bytes(self, slot: Size, number: Size) -> [u8] {
@@ -330,15 +313,7 @@ pub fn Memory.write(edit self, slot: Size, number: Size, offset: Size, bytes: [u
   claim terminates
 
   if @write_in_place(slot, number, offset, bytes) { return }
-  if @is_merged(slot, number) { @merges_undone += 1 }
-  if @guests[slot].pages[number] is :empty { @empty_count -= 1 }
-  if @guests[slot].pages[number].is_last_user(@copies) { @paused = none }
-  @guests[slot].pages[number].write(edit @copies, offset, bytes)
-  prove every id: CopyId {
-    @copies.user_count(id) == 0 or @copies.contents(id) == (old @copies).contents(id)
-  }
-
-  proof all_are_counted(@guests, @copies)
+  @change_page(slot, number, :write(offset, bytes))
 }
 
 // Writes and returns true if the page has its own bytes and the write fits in it, since no count
@@ -359,6 +334,52 @@ pub fn Memory.write_in_place(
   :own(own) = edit @guests[slot].pages[number] else return false
   own.write(offset, bytes)
   true
+}
+
+// Changes a page, and keeps the totals and the paused search right. Every page that leaves a copy
+// does so here. It's inline so that each caller is built and proved with just its own change.
+inline fn Memory.change_page(edit self, slot: Size, number: Size, change: Change) {
+  proved require @has_page(slot, number)
+  proved require if change is :write(offset, bytes) { offset + bytes.size <= page_size }
+  proved require if change is :remove { number == @guests[slot].pages.size - 1 }
+
+  edit page = @guests[slot].pages[number]
+  was_settled = page is :settled(_)
+  copy_count = @copies.count
+  match change {
+    :write(offset, bytes) => {
+      if page is :empty { @empty_count -= 1 }
+      page.write(edit @copies, offset, bytes)
+    }
+    :separate => page.separate(edit @copies)
+    :discard => {
+      if page is not :empty { @empty_count += 1 }
+      page.discard(edit @copies)
+    }
+    :remove => {
+      var last = @guests[slot].pages.pop() else panic("the guest has a page")
+      if last is :empty { @empty_count -= 1 }
+      @page_count -= 1
+      last.discard(edit @copies)
+    }
+  }
+
+  // Either the copy went with its last user, which reshapes the tree, or a merge has ended.
+  if was_settled {
+    if @copies.count < copy_count {
+      @paused = none
+    } else if change is :write(_, _) {
+      @merges_undone += 1
+    } else {
+      @merges_dropped += 1
+    }
+  }
+
+  prove every id: CopyId {
+    @copies.user_count(id) == 0 or @copies.contents(id) == (old @copies).contents(id)
+  }
+
+  proof all_are_counted(@guests, @copies)
 }
 
 pub fn Memory.visit(edit self, slot: Size, number: Size, budget: Int) -> Visit {

@@ -1,5 +1,6 @@
 // One page of a guest's memory, and what a write or the scanner's visit does to it.
 
+import hint
 import xxh
 import ./copies { Copies, CopyId, PageBytes, page_size }
 import ./history { History }
@@ -60,14 +61,6 @@ pub fn Page.is_merged(self, copies: Copies) -> Bool {
   claim never panics
 
   self is :settled(id) and copies.users(id) > 1
-}
-
-pub fn Page.is_last_user(self, copies: Copies) -> Bool {
-  proved require @is_counted_in(copies)
-  claim result == (self is :settled(id) and copies.user_count(id) == 1)
-  claim never panics
-
-  self is :settled(_) and not @is_merged(copies)
 }
 
 // Returns a page with the same bytes. It joins this one's copy if there is one and `may_share`, and
@@ -138,7 +131,12 @@ pub fn Page.write(edit self, edit copies: Copies, offset: Size, bytes: [u8]) {
   claim never panics
   claim terminates
 
-  if self is :empty { self = Page.zeros() } else { @separate(edit copies) }
+  match self {
+    :own(_) => {}
+    :settled(_) => @separate(edit copies)
+    :empty => self = Page.zeros()
+  }
+
   :own(own) = edit self else panic("the page has just been given its own bytes")
   own.write(offset, bytes)
 }
@@ -249,6 +247,10 @@ pub fn count_merges_ended(pages: [Page], copies: Copies) -> Size {
   claim result == merges_ended(pages, copies)
   claim never panics
   claim terminates
+
+  // Only a Host with a limit gets here. If this were inlined, its Map would take registers from
+  // every caller's loop of small reads and writes.
+  hint.no_inline()
 
   var leavers = Map<CopyId, Int>(), merges = 0
   for at, page in pages {
