@@ -151,6 +151,11 @@ pub spec fn Host.keeps(self, before: Host, id: GuestId) -> Bool {
     }
 }
 
+// The part of a write at `address` that comes before the page with this number.
+spec fn bytes_before(number: Int, address: Int, bytes: [u8]) -> [u8] {
+  bytes[..max(min(number * page_size - address, bytes.size), 0)]
+}
+
 // Whether the range holds `bytes` and is marked as written, and every other byte is as it was.
 pub spec fn Host.is_after_write(self, before: Host, id: GuestId, start: Int, bytes: [u8]) -> Bool {
   @memory.keeps_guest_list(before.memory)

@@ -293,16 +293,9 @@ pub fn Memory.is_merged(self, slot: Size, number: Size) -> Bool {
 
 pub fn Memory.write(edit self, slot: Size, number: Size, offset: Size, bytes: [u8]) {
   proved require @has_page(slot, number) and offset + bytes.size <= page_size
-  spec before = (old self).contents(slot, number)
   spec was_merged = (old @guests)[slot].pages[number].is_merged_spec(old @copies)
 
-  claim every at in 0..page_size {
-    @contents(slot, number)[at]
-      == if offset <= at < offset + bytes.size { bytes[at - offset] } else { before[at] }
-  }
-
-  claim @is_written(slot, number)
-  claim @changes_only_page(old self, slot, number)
+  claim @is_after_write(old self, slot, number, offset, bytes)
   claim @merges == old @merges and @merges_dropped == old @merges_dropped
   claim @merges_undone == old @merges_undone + Int(was_merged)
   claim @held_pages()
@@ -312,12 +305,14 @@ pub fn Memory.write(edit self, slot: Size, number: Size, offset: Size, bytes: [u
   claim never panics
   claim terminates
 
+  // `Host.write` only tries this for a write that fits in one page. The pages of a longer one
+  // mostly have their own bytes too, and `change_page` would give the same result more slowly.
   if @write_in_place(slot, number, offset, bytes) { return }
   @change_page(slot, number, :write(offset, bytes))
 }
 
-// Writes and returns true if the page has its own bytes and the write fits in it, since no count
-// changes then. Otherwise it does nothing.
+// Writes and returns true if the page has its own bytes, since no total changes then. Otherwise it
+// does nothing.
 pub fn Memory.write_in_place(
   edit self,
   slot: Size,
@@ -325,12 +320,16 @@ pub fn Memory.write_in_place(
   offset: Size,
   bytes: [u8],
 ) -> Bool {
-  proved require @has_page(slot, number)
-  claim if not result { identical(self, old self) }
+  proved require @has_page(slot, number) and offset + bytes.size <= page_size
+  claim if result {
+    @is_after_write(old self, slot, number, offset, bytes)
+  } else {
+    identical(self, old self)
+  }
+
   claim never panics
   claim terminates
 
-  if offset + bytes.size > page_size { return false }
   :own(own) = edit @guests[slot].pages[number] else return false
   own.write(offset, bytes)
   true
@@ -529,6 +528,27 @@ pub spec fn Memory.is_clone_of(self, before: Memory, source: Int, slot: Int, num
       @is_written(slot, number)
     } else {
       identical(@guests[slot].pages[number], original)
+    }
+}
+
+// Whether a page has `bytes` at `offset` and is marked as written, and all else reads as it did.
+pub spec fn Memory.is_after_write(
+  self,
+  before: Memory,
+  slot: Int,
+  number: Int,
+  offset: Int,
+  bytes: [u8],
+) -> Bool {
+  @is_written(slot, number)
+    and @changes_only_page(before, slot, number)
+    and every at in 0..page_size {
+      @contents(slot, number).get(at)
+        == if offset <= at < offset + bytes.size {
+          bytes.get(at - offset)
+        } else {
+          before.contents(slot, number).get(at)
+        }
     }
 }
 

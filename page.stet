@@ -248,8 +248,8 @@ pub fn count_merges_ended(pages: [Page], copies: Copies) -> Size {
   claim never panics
   claim terminates
 
-  // Only a Host with a limit gets here. If this were inlined, its Map would take registers from
-  // every caller's loop of small reads and writes.
+  // If this is inlined, its Map can slow down a caller's loop of small reads and writes, even on a
+  // Host with no limit. test/small_calls.sh shows that.
   hint.no_inline()
 
   var leavers = Map<CopyId, Int>(), merges = 0

@@ -408,39 +408,45 @@ pub fn Host.write(edit self, id: GuestId, address: Int, bytes: [u8]) fails Probl
   @check_range(id, address, bytes.size)
   if bytes.is_empty() { return }
 
-  // Most writes are to one page that already has its own bytes, and those need no room.
-  first = address / page_size
-  if @memory.write_in_place(id.slot, first, address % page_size, bytes) { return }
+  // Most writes fit in one page that already has its own bytes. They need no room, and it's much
+  // quicker to skip the test for that and the loop over pages.
+  number = address / page_size
+  offset = address % page_size
+  if offset + bytes.size <= page_size and @memory.write_in_place(id.slot, number, offset, bytes) {
+    proof memory.write_by_address(old @memory, @memory, id.slot, number, offset, bytes)
+    prove needed == (old @memory).pages_to_write(id.slot, number, number + 1) == 0
+    return
+  }
 
+  @write_pages(id, address, bytes)
+}
+
+// Writes a page at a time, once it's sure of room for them all. It's inline to save a call, and so
+// that `write` needn't repeat its claims here.
+inline fn Host.write_pages(edit self, id: GuestId, address: Int, bytes: [u8]) fails Problem {
+  proved require @has_range(id, address, bytes.size) and not bytes.is_empty()
+
+  first = address / page_size
   end = (address + bytes.size).ceil_div(page_size)
   @check_room(() => @memory.count_pages_to_write(id.slot, first, end))
-
-  var done = 0
-  spec var next = first
-  while done < bytes.size {
-    invariant 0 <= done <= bytes.size and @is_after_write(old self, id, address, bytes[..done])
-    invariant if done == 0 {
+  for number in first..end {
+    invariant @is_after_write(old self, id, address, bytes_before(number, address, bytes))
+    invariant @memory.has_separated(old @memory, id.slot, first, number)
+    invariant @has_grown_by(old self, (old @memory).pages_to_write(id.slot, first, number))
+    invariant if number == first {
       identical(self, old self)
-    } else if bytes.size <= page_size - address % page_size {
-      done == bytes.size
-        and @memory.merges_undone
-          == old @memory.merges_undone + Int((old self).has_twin(id, address))
+    } else if end == first + 1 {
+      @memory.merges_undone == old @memory.merges_undone + Int((old self).has_twin(id, address))
     }
 
-    invariant next == if done == bytes.size { end } else { (address + done) / page_size }
-    invariant @memory.has_separated(old @memory, id.slot, first, next)
-    invariant @has_grown_by(old self, (old @memory).pages_to_write(id.slot, first, next))
-
-    (number, offset, size) = first_piece(address + done, bytes.size - done)
-    spec before = self
-    @memory.write(id.slot, number, offset, bytes[done..done + size])
-    proof memory.one_more_is_separated(old @memory, before.memory, @memory, id.slot, first, number)
-    spec next += 1
-    prove every at: Int {
-      address + done <= at < address + done + size or @byte(id, at) == before.byte(id, at)
-    }
-
-    done += size
+    page_start = number * page_size
+    from = max(address, page_start)
+    to = min(address + bytes.size, page_start + page_size)
+    piece = bytes[from - address..to - address]
+    spec before = @memory
+    @memory.write(id.slot, number, from - page_start, piece)
+    proof memory.one_more_is_separated(old @memory, before, @memory, id.slot, first, number)
+    proof memory.write_by_address(before, @memory, id.slot, number, from - page_start, piece)
   }
 }
 

@@ -61,3 +61,27 @@ pub proof fn one_more_is_separated(
       + Int(before.is_merged_spec(slot, number))
       + Int(before.is_empty(slot, number))
 }
+
+// Restates a write to one page in terms of the guest's addresses.
+pub proof fn write_by_address(
+  before: Memory,
+  after: Memory,
+  slot: Int,
+  number: Int,
+  offset: Int,
+  bytes: [u8],
+) {
+  spec start = number * page_size + offset
+
+  require 0 <= offset, offset + bytes.size <= page_size
+  require after.is_after_write(before, slot, number, offset, bytes)
+
+  claim every address: Int {
+    (n, at) = (address / page_size, address % page_size)
+    if start <= address < start + bytes.size {
+      n == number and after.contents(slot, n).get(at) == bytes[address - start]
+    } else {
+      address < 0 or after.contents(slot, n).get(at) == before.contents(slot, n).get(at)
+    }
+  }
+}
