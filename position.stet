@@ -13,6 +13,12 @@ pub fn Pass.covers(self, guest: Guest) -> Bool {
   guest.serial is some(serial) and serial < @next_serial
 }
 
+// Returns how many of a guest's pages the pass visits. That's all of them, unless the guest came
+// too late or refuses sharing.
+pub fn Pass.visit_count(self, guest: Guest) -> Size {
+  if @covers(guest) and guest.sharing is :allowed { guest.pages.size } else { 0 }
+}
+
 // The claims are written in terms of these definitions, which are never compiled.
 
 // Whether the scanner has yet to reach this page, and isn't at it.

@@ -47,10 +47,7 @@ pub fn Host.scan(edit self, budget: Budget = default_budget) -> Step {
 
   // It reports the work that it did: 1 for each page that it looked at or guest that it left, and
   // 64 for each checksum, walk and comparison.
-  claim result.work
-    == Memory.visit.calls.size
-      + (@end_of(old self, result).slot - old @cursor.slot)
-      + 64 * page.page_work_calls()
+  claim result.work == work_of_visits() + (@end_of(old self, result).slot - old @cursor.slot)
 
   claim never uses tree.Tree.seek except [copies.Copies.search]
 
@@ -67,40 +64,17 @@ pub fn Host.scan(edit self, budget: Budget = default_budget) -> Step {
 
   var step = Step {}
   while @cursor.slot < pass.slot_count {
-    invariant @is_partway_through(old self, step) and step.work <= budget
-    invariant step.work
-      == Memory.visit.calls.size + (@cursor.slot - old @cursor.slot) + 64 * page.page_work_calls()
+    invariant @is_partway_through(old self, step, budget)
+    invariant step.work == work_of_visits() + (@cursor.slot - old @cursor.slot)
     decreases pass.slot_count - @cursor.slot
 
-    guest = @memory.guests[@cursor.slot]
-    end = if pass.covers(guest) and guest.sharing is :allowed { guest.pages.size } else { 0 }
-    spec slot = @cursor.slot
-    while @cursor.page < end {
-      invariant @is_partway_through(old self, step) and step.work <= budget and @cursor.slot == slot
-      invariant step.work
-        == Memory.visit.calls.size + (@cursor.slot - old @cursor.slot) + 64 * page.page_work_calls()
-      decreases end - @cursor.page
-
-      proof pages_passed_are_few(old @memory, @cursor)
-
-      if step.work == budget { return step }
-      spec before = @memory
-      visit = @memory.visit(@cursor.slot, @cursor.page, budget - step.work)
-      prove pass.ahead_of(@cursor, @memory.guests) == pass.ahead_of(@cursor, before.guests)
-      step.work += visit.work
-      match visit.outcome {
-        :merged => step.merged += 1
-        :changing => step.changing += 1
-        :empty | :already_settled | :no_twin => {}
-        :over_budget | :paused(_) => return step
-      }
-
-      step.pages += 1
-      @cursor.page += 1
-    }
+    visit_count = pass.visit_count(@memory.guests[@cursor.slot])
+    if not @visit_pages(visit_count, budget, edit step, proof_only(old self)) { return step }
 
     proof pages_passed_are_few(old @memory, @cursor)
+    proof next_slot_is_closer(pass, @cursor, @memory.guests)
 
+    // Leaving a slot takes work too, so that a step over many slots keeps to its budget.
     if step.work == budget { return step }
     @cursor = Cursor { slot: @cursor.slot + 1 }
     step.work += page.look_work
@@ -112,6 +86,60 @@ pub fn Host.scan(edit self, budget: Budget = default_budget) -> Step {
   step
 }
 
+// Visits a guest's pages from the cursor on, until `count` of them are behind it. Returns false if
+// the budget runs out first. `start` is the Host as it was when the step began.
+//
+// This is a second loop so that `scan` asks about each guest just once. Asking at every page made a
+// look at a settled one a third slower. It's inline to save a call for each guest.
+inline fn Host.visit_pages(
+  edit self,
+  count: Size,
+  budget: Budget,
+  edit step: Step,
+  start: ProofOnly<Host>,
+) -> Bool {
+  spec pass = start.current_pass()
+
+  proved require @is_partway_through(start, step, budget) and @cursor.slot < pass.slot_count
+  proved require count == pass.visit_count(@memory.guests[@cursor.slot])
+  claim @cursor.slot == old @cursor.slot and step.work == old step.work + work_of_visits()
+  claim if result {
+    @is_partway_through(start, step, budget) and @cursor.page >= count
+  } else {
+    @keeps_rules_of_step(start, step, budget)
+      and @left_in_pass() < start.left_in_pass()
+      and (budget < page.max_search_work or start.cursor.is_before(@cursor.slot, @cursor.page))
+  }
+
+  claim never panics except [counter.is_full]
+  claim terminates
+
+  while @cursor.page < count {
+    invariant @is_partway_through(start, step, budget) and @cursor.slot == old @cursor.slot
+    invariant step.work == old step.work + work_of_visits()
+    decreases count - @cursor.page
+
+    proof pages_passed_are_few(start.memory, @cursor)
+
+    if step.work == budget { return false }
+    spec before = @memory
+    visit = @memory.visit(@cursor.slot, @cursor.page, budget - step.work)
+    prove pass.ahead_of(@cursor, @memory.guests) == pass.ahead_of(@cursor, before.guests)
+    step.work += visit.work
+    match visit.outcome {
+      :merged => step.merged += 1
+      :changing => step.changing += 1
+      :empty | :already_settled | :no_twin => {}
+      :over_budget | :paused(_) => return false
+    }
+
+    step.pages += 1
+    @cursor.page += 1
+  }
+
+  true
+}
+
 // Returns the pass that's under way, or else the one that a step would begin now.
 fn Host.current_pass(self) -> Pass {
   @pass else Pass { slot_count: @memory.guests.size, next_serial: @next_serial }
@@ -119,18 +147,28 @@ fn Host.current_pass(self) -> Pass {
 
 // Only the claims of `scan` use these definitions.
 
-// What holds between any two visits of a step that began with the Host as `before`.
-spec fn Host.is_partway_through(self, before: Host, step: Step) -> Bool {
-  pass = before.current_pass()
-  guests = before.memory.guests
-  moved = pass.ahead_of(before.cursor, guests) - pass.ahead_of(@cursor, @memory.guests)
-  @pass == pass
+// The work of the visits that a call has really made.
+spec fn work_of_visits() -> Int { Memory.visit.calls.size + 64 * page.page_work_calls() }
+
+// What holds after any visit of a step that began with the Host as `before`, even an unfinished
+// one.
+spec fn Host.keeps_rules_of_step(self, before: Host, step: Step, budget: Int) -> Bool {
+  @pass == before.current_pass()
+    and step.work <= budget
     and @memory.keeps_guest_list(before.memory)
     and @memory.keeps_bytes_of_all_pages(before.memory)
     and @memory.has_merged(before.memory, step.merged)
     and @has_merged_no_written_page(before)
     and @keeps_write_marks_of_unreached_pages(before, @cursor)
     and @has_skipped_no_page(before)
+}
+
+// What holds as long as each of the step's visits has moved the cursor on.
+spec fn Host.is_partway_through(self, before: Host, step: Step, budget: Int) -> Bool {
+  pass = before.current_pass()
+  guests = before.memory.guests
+  moved = pass.ahead_of(before.cursor, guests) - pass.ahead_of(@cursor, @memory.guests)
+  @keeps_rules_of_step(before, step, budget)
     and @memory.copies.count - before.memory.copies.count <= moved
     // Even with no limit on its budget, a step is too short for its counts to overflow.
     and step.merged + step.changing <= step.pages <= @cursor.pages_passed(guests)

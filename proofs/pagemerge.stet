@@ -24,6 +24,11 @@ proof fn pages_passed_are_few(memory: Memory, cursor: Cursor) {
     <= max_pages
 }
 
+proof fn next_slot_is_closer(pass: Pass, cursor: Cursor, guests: [memory.Guest]) {
+  require cursor.slot < pass.slot_count <= guests.size
+  claim pass.ahead_of(Cursor { slot: cursor.slot + 1 }, guests) < pass.ahead_of(cursor, guests)
+}
+
 pub proof fn settled_twins_are_merged(
   host: Host,
   id: GuestId,
