@@ -275,7 +275,9 @@ fn Memory.separate(edit self, slot: Size, number: Size) {
   @change_page(slot, number, :separate)
 }
 
-pub fn Memory.bytes(self, slot: Size, number: Size) -> [u8] {
+// Returns a page's bytes. It's inline so that a caller that has checked the range needs no guard on
+// the page's number.
+pub inline fn Memory.bytes(self, slot: Size, number: Size) -> [u8] {
   proved require @has_page(slot, number)
   claim result == @contents(slot, number) and result.size == page_size
   claim never panics
@@ -312,8 +314,8 @@ pub fn Memory.write(edit self, slot: Size, number: Size, offset: Size, bytes: [u
 }
 
 // Writes and returns true if the page has its own bytes, since no total changes then. Otherwise it
-// does nothing.
-pub fn Memory.write_in_place(
+// does nothing. It's inline for the same reason as `bytes`.
+pub inline fn Memory.write_in_place(
   edit self,
   slot: Size,
   number: Size,
@@ -430,7 +432,7 @@ pub fn Memory.count_pages_to_write(self, slot: Size, first: Size, end: Size) -> 
   claim terminates
 
   pages = @guests[slot].pages[first..end]
-  pages.count(page => page is :empty) + count_merges_ended(pages, @copies)
+  count_merges_ended(pages, @copies) + pages.count(page => page is :empty)
 }
 
 // Returns how many more pages would be held after a guest was cloned.

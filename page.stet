@@ -1,6 +1,5 @@
 // One page of a guest's memory, and what a write or the scanner's visit does to it.
 
-import hint
 import xxh
 import ./copies { Copies, CopyId, PageBytes, page_size }
 import ./history { History }
@@ -247,10 +246,6 @@ pub fn count_merges_ended(pages: [Page], copies: Copies) -> Size {
   claim result == merges_ended(pages, copies)
   claim never panics
   claim terminates
-
-  // If this is inlined, its Map can slow down a caller's loop of small reads and writes, even on a
-  // Host with no limit. test/small_calls.sh shows that.
-  hint.no_inline()
 
   var leavers = Map<CopyId, Int>(), merges = 0
   for at, page in pages {

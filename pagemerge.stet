@@ -533,6 +533,14 @@ fn Host.slot_of(self, id: GuestId) -> Size fails Problem {
 }
 
 fn Host.check_range(self, id: GuestId, address: Int, size: Int) fails Problem {
+  // A build uses this to drop guards from small reads and writes, which test/small_calls.sh counts.
+  claim if succeeds {
+    id.slot < @memory.guests.size
+      and 0 <= address
+      and 0 <= size
+      and address + size <= @memory.guests[id.slot].pages.size * page_size
+  }
+
   end = @memory_size(id)
   if size < 0 or not 0 <= address <= end - size { fail :out_of_range }
 }
