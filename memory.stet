@@ -293,7 +293,8 @@ pub fn Memory.is_merged(self, slot: Size, number: Size) -> Bool {
   @guests[slot].pages[number].is_merged(@copies)
 }
 
-pub fn Memory.write(edit self, slot: Size, number: Size, offset: Size, bytes: [u8]) {
+// Writes inside one page. It's inline because small writes measured faster that way.
+pub inline fn Memory.write(edit self, slot: Size, number: Size, offset: Size, bytes: [u8]) {
   proved require @has_page(slot, number) and offset + bytes.size <= page_size
   spec was_merged = (old @guests)[slot].pages[number].is_merged_spec(old @copies)
 
